@@ -1,0 +1,15 @@
+# Notes
+
+## Open questions about the spec
+- **What does the digitizer deliver?** The spec doesn't say. We take signed 16-bit samples at a steady rate, from a preamplifier whose voltage ramps one way and is reset the other way. A preamplifier whose steps decay needs a correction that isn't here.
+- **What is usable time?** We count a sample as usable if an X-ray that was due to be measured on it would have been. That's the definition that makes counts per usable second independent of the count rate.
+- **Where does a pulse go if a drain comes while it's being measured?** Into the next drain, both as detected and as a bin or a rejection, so that each drain adds up by itself.
+
+## Rules that must always hold
+1. Every detected pulse enters exactly one histogram bin or one rejection count.
+2. Two detected pulses too close to measure are both rejected.
+3. Usable and unusable time add up exactly to the number of samples received.
+4. A pulse that a reset or a clipped sample could have spoiled never enters the histogram.
+5. An X-ray's energy doesn't depend on the ramp beneath it, before or after a reset.
+6. The same specimen gives the same counts per usable second, however many pulses are rejected.
+7. It makes no difference how the samples are cut into pushes, or when the counts are drained.

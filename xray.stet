@@ -1,0 +1,1 @@
+// Turns an X-ray detector's raw samples into an energy spectrum.
