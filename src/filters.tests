@@ -1,0 +1,51 @@
+import random
+import ./fixtures { small }
+import ./settings { Polarity, Settings }
+
+// Adds up the `length` samples that end at `last`.
+fn window(samples: [i16], last: Int, length: Int) -> Int {
+  samples[max(last + 1 - length, 0)..max(last + 1, 0)].sum(sample => Int(sample))
+}
+
+fn trapezoid(samples: [i16], last: Int, length: Int, gap: Int) -> Int {
+  window(samples, last, length) - window(samples, last - length - gap, length)
+}
+
+test "both filters equal plain sums, across blocks of every size" {
+  polarity = each(Polarity.all)
+  sign = if polarity is :rising { 1 } else { -1 }
+  var rng = random.new(1)
+  samples = List.filled_by(12_000, _ => i16(rng.between(29_800, 30_003)))
+  var filters = Filters.new(Plan.new(Settings { ..small, polarity })), first = 0
+
+  while first < samples.size {
+    size = min(rng.below(if rng.chance(0.2) { max_block + 1 } else { 70 }), samples.size - first)
+    filters.load(samples[first..first + size])
+    for at in 0..size {
+      fast = sign * trapezoid(samples, first + at, 2, 2)
+      is_clipped = samples[first + at] >= 30_000
+      expect filters.mark(at) == Mark { is_raised: fast >= 40, is_reset: fast <= -200, is_clipped }
+      expect filters.slow(at) == sign * trapezoid(samples, first + at - 3, 8, 5)
+    }
+
+    first += size
+  }
+}
+
+test "only marked samples are found" {
+  var filters = Filters.new(Plan.new(small))
+  filters.load(List.filled_by(300, at => if at < 100 { i16(0) } else { 20 }))
+
+  // A step that just reaches the threshold raises the filter only on its flat top.
+  expect filters.next_marked(each(0, 101)) == 101
+  expect filters.next_marked(103) == 103
+  expect filters.next_marked(each(104, 300, 301)) is none
+}
+
+test "the longest filters hold a step across the whole range, while the running sum wraps" {
+  longest = Settings { ..small, rise_time: 1, fast_length: 1, slow_length: 16_384 }
+  var filters = Filters.new(Plan.new(longest))
+  for _ in 0..40 { filters.load([i16(-32_768); max_block]) }
+  for _ in 0..8 { filters.load([i16(32_767); max_block]) }
+  expect filters.slow(max_block - 1) == 65_535 * 16_384
+}
