@@ -1,0 +1,83 @@
+// The counts that a drain returns, and the energy scale of their histogram.
+
+import ./settings { Plan }
+
+// At a billion samples a second, this is over a century's worth.
+pub const max_count = 1 << 62
+
+pub type Count = Int where 0 <= it <= max_count
+
+// Why a pulse didn't enter the histogram.
+pub type Reason = pile_up | reset | clipped | warm_up | cut_off | below_range | above_range
+
+// How many pulses were rejected for each reason. A pulse is counted under one reason only.
+pub data Rejected {
+  // Another pulse was too close.
+  pile_up: Count = 0,
+
+  // A reset was too close.
+  reset: Count = 0,
+
+  // A clipped sample was too close.
+  clipped: Count = 0,
+
+  // The stream had only just begun, or the baseline wasn't known yet.
+  warm_up: Count = 0,
+
+  // The stream ended before the pulse could be measured.
+  cut_off: Count = 0,
+
+  // The pulse was measured, and its energy was negative.
+  below_range: Count = 0,
+
+  // The pulse was measured, and its energy was past the last bin.
+  above_range: Count = 0,
+}
+
+// What was counted between two drains.
+pub data Spectrum {
+  // Bin i counts the pulses from i * ev_per_bin eV up to, but not including, the next bin's start.
+  bins: List<Count>,
+  ev_per_bin: Int,
+
+  // The sum of the bins and the rejections.
+  detected: Count = 0,
+  rejected: Rejected = Rejected {},
+
+  // The sum of the usable and the unusable samples.
+  samples: Count = 0,
+
+  // The time in which an X-ray would have been measured. Divide a count by this to compare runs.
+  usable_samples: Count = 0,
+  unusable_samples: Count = 0,
+}
+
+pub fn Spectrum.empty(plan: Plan) -> Spectrum {
+  Spectrum { bins: List.filled(plan.bin_count, 0), ev_per_bin: plan.ev_per_bin }
+}
+
+pub fn Rejected.add(edit self, reason: Reason) {
+  match reason {
+    :pile_up => @pile_up += 1
+    :reset => @reset += 1
+    :clipped => @clipped += 1
+    :warm_up => @warm_up += 1
+    :cut_off => @cut_off += 1
+    :below_range => @below_range += 1
+    :above_range => @above_range += 1
+  }
+}
+
+// Counts a pulse, given what the slow filter read for it and what it reads for no pulse.
+pub fn Spectrum.add_measured(edit self, plan: Plan, reading: i32, baseline: i32) {
+  // The energy stays a fraction until it's binned, so it's rounded only once.
+  scaled_energy = (Int(reading) - baseline) * plan.micro_ev_per_count
+  bin = scaled_energy.floor_div(plan.slow_length * 1_000_000 * plan.ev_per_bin)
+  if bin < 0 {
+    @rejected.add(:below_range)
+  } else if bin >= @bins.size {
+    @rejected.add(:above_range)
+  } else {
+    @bins[bin] += 1
+  }
+}
