@@ -59,6 +59,9 @@ pub table BadSetting | rule: Str {
   bin_count          | "bin_count must be from 1 to 1048576"
 }
 
+// Says what the setting has to be.
+export fn BadSetting.message(self) -> Str { @rule }
+
 // These limits keep a filter's sums within 32 bits, and an energy's arithmetic within 64.
 pub type Length = Int where 1 <= it <= 16_384
 pub type Threshold = Int where 1 <= it <= 65_535

@@ -1,0 +1,126 @@
+// Decides which pulses can be measured, and which samples are usable time.
+//
+// A pulse waits until `min_spacing - 1` more samples have gone by, and is measured on the last of
+// them unless something has spoiled it. A sample is usable if a pulse that was due to be measured
+// on it would have been. So pulses and time are held to one test, and their ratio is the true rate.
+
+import ./baseline { Baseline }
+import ./filters { Filters }
+import ./settings { Plan }
+import ./spectrum { Count, Reason, Spectrum, max_count }
+
+// Times are numbers of samples since the inspector was made.
+pub type Inspector {
+  plan: Plan,
+  baseline: Baseline,
+
+  // The counts since the last drain. Its `detected` includes a pulse that's still waiting.
+  pub readonly counts: Spectrum,
+
+  // The first sample that hasn't been counted as usable or unusable.
+  pub readonly now: Count = 0,
+
+  // When the latest pulse was detected, and whether it's waiting to be measured.
+  last_pulse: Int,
+  pub readonly is_waiting: Bool = false,
+
+  // The first sample on which the fast filter sees only this stream.
+  watch_from: Int,
+
+  // The first sample that can be trusted.
+  settled_at: Int,
+}
+
+pub fn Inspector.new(plan: Plan) -> Inspector {
+  watch_from = plan.fast_span() - 1
+  Inspector {
+    plan,
+    baseline: Baseline.new(plan.baseline_readings),
+    counts: Spectrum.empty(plan),
+    last_pulse: -plan.min_spacing(),
+    watch_from,
+    settled_at: watch_from + plan.recovery_time,
+  }
+}
+
+// Goes through the block that the filters have just loaded.
+pub fn Inspector.scan(edit self, filters: Filters) {
+  require @now + filters.block_size <= max_count
+
+  block_start = @now
+  var from = max(@watch_from - block_start, 0)
+  while filters.next_marked(from) is some(at) {
+    time = block_start + at
+
+    // A filter that stays raised for longer than one step can explain has seen a second step.
+    if filters.mark(at).is_raised and time - @last_pulse >= @plan.pulse_width() {
+      @advance(time, filters, block_start)
+      @note_pulse()
+    }
+
+    from = at + 1
+  }
+
+  @advance(block_start + filters.block_size, filters, block_start)
+}
+
+// Takes note of a pulse that's detected on the sample `now`.
+fn Inspector.note_pulse(edit self) {
+  @reject_waiting(:pile_up)
+  @counts.detected += 1
+  if @now - @settled_at < @plan.min_spacing() {
+    @counts.rejected.add(:warm_up)
+  } else if @now - @last_pulse < @plan.min_spacing() {
+    @counts.rejected.add(:pile_up)
+  } else {
+    @is_waiting = true
+  }
+
+  @last_pulse = @now
+}
+
+fn Inspector.reject_waiting(edit self, reason: Reason) {
+  if @is_waiting { @counts.rejected.add(reason) }
+  @is_waiting = false
+}
+
+// Accounts for the samples from `now` up to `until`. Anything on them has already been noted.
+fn Inspector.advance(edit self, until: Count, filters: Filters, block_start: Count) {
+  spacing = @plan.min_spacing()
+  due = @last_pulse + spacing - 1
+  if @is_waiting and due < until { @measure_waiting(filters.slow(due - block_start)) }
+
+  // On a clear sample, the slow filter reads just what it would for a pulse with no height.
+  clear_from = max(@now, max(@last_pulse, @settled_at) + 2 * spacing - 1)
+  var usable_from = clear_from
+  if clear_from < until {
+    // Readings are taken at fixed times, so those just after a pulse get no more than their share.
+    for time in clear_from.round_up(spacing)..until by spacing {
+      if @baseline.level() is none { usable_from = time + 1 }
+      @baseline.add(filters.slow(time - block_start))
+    }
+  }
+
+  usable = if @baseline.level() is none { 0 } else { max(until - usable_from, 0) }
+  @counts.samples += until - @now
+  @counts.usable_samples += usable
+  @counts.unusable_samples += until - @now - usable
+  @now = until
+}
+
+fn Inspector.measure_waiting(edit self, reading: i32) {
+  level = @baseline.level() else return @reject_waiting(:warm_up)
+  @counts.add_measured(@plan, reading, level)
+  @is_waiting = false
+}
+
+// Returns the counts and starts new ones. A pulse that's still waiting moves to the new ones.
+pub fn Inspector.drain(edit self) -> Spectrum {
+  var drained = replace(edit @counts, Spectrum.empty(@plan))
+  if @is_waiting {
+    drained.detected -= 1
+    @counts.detected = 1
+  }
+
+  drained
+}

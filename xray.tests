@@ -1,0 +1,110 @@
+import ./src/fixtures { small }
+import ./src/spectrum { Rejected }
+
+// With the `small` settings, the first 5 samples fill the fast filter, 5 more are for recovery, and
+// the first clear one comes 25 later. The baseline is read on samples 39 and 52.
+const first_usable = 53
+
+// A ramp with a step of the given height at each given time.
+fn staircase(size: Size, steps: [(Int, Int)], slope: Int = 0) -> List<i16> {
+  List.filled_by(
+    size,
+    time => i16(
+      slope * time + steps.sum(((at, height)) => {
+        if at <= time { height } else { 0 }
+      })
+    ),
+  )
+}
+
+fn count(samples: [i16], settings: Settings = small) -> Spectrum {
+  var counter = Counter.new(settings)
+  counter.push(samples)
+  counter.drain()
+}
+
+// The bin of each pulse in the histogram, lowest first.
+fn energies(spectrum: Spectrum) -> List<Int> {
+  var all = List<Int>()
+  for bin, pulses in spectrum.bins { all.grow_by(pulses, bin) }
+  all
+}
+
+test "a refused setting says what it has to be" {
+  expect Counter.new(Settings { ..small, bin_count: 0 }) fails :bin_count
+  expect BadSetting.bin_count.message() == "bin_count must be from 1 to 1048576"
+}
+
+test "a quiet stream is usable once the baseline is known, wherever it starts" {
+  spectrum = count(List.filled(200, each(i16(0), -20_000, 20_000)))
+  expect spectrum.detected == 0 and spectrum.samples == 200
+  expect spectrum.unusable_samples == first_usable and spectrum.usable_samples == 200 - first_usable
+}
+
+test "a step is measured at its height, whatever the ramp beneath it" {
+  height = each(40, 41, 500, 999)
+  spectrum = count(staircase(200, [(100, height)], slope: each(-3, 0, 4)))
+  expect spectrum.detected == 1 and energies(spectrum) == [height]
+}
+
+test "a step of any shape within the rise time is measured in full" {
+  height = each(20, 21, 900)
+  early = each(0, 1, height / 2, height)
+  late = each(0, 1, height / 2, height)
+  if early + late > height { return }
+
+  spectrum = count(staircase(200, [(100, early), (101, height - early - late), (102, late)]))
+  expect spectrum.detected == 1 and energies(spectrum) == [height]
+}
+
+test "a step below the threshold isn't detected" {
+  expect count(staircase(200, [(100, 19)])).detected == 0
+}
+
+test "falling steps are measured too" {
+  falling = Settings { ..small, polarity: :falling }
+  expect energies(count(staircase(200, [(100, -300)], slope: -2), falling)) == [300]
+}
+
+test "two pulses that are too close are both rejected" {
+  spectrum = count(staircase(200, [(100, 300), (100 + each(3..13), 400)]))
+  expect spectrum.detected == 2 and spectrum.rejected == Rejected { pile_up: 2 }
+  expect energies(spectrum) == []
+}
+
+test "two pulses at the minimum spacing are both measured" {
+  expect energies(count(staircase(200, [(100, 300), (113, 400)]))) == [300, 400]
+}
+
+test "two steps that the fast filter can't tell apart are one pulse of their sum" {
+  expect energies(count(staircase(200, [(100, 300), (100 + each(0..3), 400)]))) == [700]
+}
+
+test "a rejected pulse still spoils the next one" {
+  spectrum = count(staircase(200, [(100, 300), (112, 300), (124, 300), (137, 500)]))
+  expect spectrum.rejected == Rejected { pile_up: 3 } and energies(spectrum) == [500]
+}
+
+test "a pulse makes unusable just the times at which another would have been rejected" {
+  expect count(staircase(200, [(100, 300)])).unusable_samples == first_usable + 25
+  expect count(staircase(200, [(100, 300), (110, 300)])).unusable_samples == first_usable + 35
+}
+
+test "a pulse before the baseline is known is rejected" {
+  spectrum = count(staircase(200, [(each(8, 30, 45), 300)]))
+  expect spectrum.detected == 1 and spectrum.rejected == Rejected { warm_up: 1 }
+}
+
+test "a pulse that's being measured during a drain goes into the next one" {
+  samples = staircase(200, [(100, 300)])
+  cut = each(100..113)
+  var counter = Counter.new(small)
+  counter.push(samples[..cut])
+  first = counter.drain()
+  counter.push(samples[cut..])
+  second = counter.drain()
+
+  expect first.detected == 0 and first.usable_samples + first.unusable_samples == cut
+  expect second.detected == 1 and energies(second) == [300] and second.samples == 200 - cut
+  expect counter.drain() == Spectrum { bins: List.filled(1000, 0), ev_per_bin: 1 }
+}
