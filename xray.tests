@@ -108,3 +108,35 @@ test "a pulse that's being measured during a drain goes into the next one" {
   expect second.detected == 1 and energies(second) == [300] and second.samples == 200 - cut
   expect counter.drain() == Spectrum { bins: List.filled(1000, 0), ev_per_bin: 1 }
 }
+
+// A drop on sample 100 is marked until 104, so the voltage has settled by 110.
+const reset = (100, -5000)
+
+test "the baseline carries on through a reset" {
+  spectrum = count(staircase(200, [(87, 300), reset, (123, 400)], slope: 4))
+  expect spectrum.detected == 2 and energies(spectrum) == [300, 400]
+}
+
+test "a pulse just before or just after a reset is rejected" {
+  spectrum = count(staircase(200, [reset, (each(88, 99, 105, 122), 300)]))
+  expect spectrum.detected == 1 and spectrum.rejected == Rejected { reset: 1 }
+}
+
+test "ringing after a reset is blamed on the reset" {
+  spectrum = count(staircase(200, [reset, (106, 80), (108, -80), (114, 30)]))
+  expect spectrum.detected == 2 and spectrum.rejected == Rejected { reset: 2 }
+}
+
+test "a reset and its recovery are unusable" {
+  expect count(staircase(200, [reset])).unusable_samples == first_usable + 10 + 25
+}
+
+test "a step that's cut short by the digitizer's range is rejected" {
+  spectrum = count(staircase(200, [(0, 29_800), (100, 200)]))
+  expect spectrum.detected == 1 and spectrum.rejected == Rejected { clipped: 1 }
+}
+
+test "time at either end of the digitizer's range is unusable" {
+  expect count(List.filled(200, each(i16(-30_000), 30_000))).usable_samples == 0
+  expect count(List.filled(200, each(i16(-29_999), 29_999))).usable_samples == 200 - first_usable
+}

@@ -5,7 +5,7 @@
 // on it would have been. So pulses and time are held to one test, and their ratio is the true rate.
 
 import ./baseline { Baseline }
-import ./filters { Filters }
+import ./filters { Filters, max_block }
 import ./settings { Plan }
 import ./spectrum { Count, Reason, Spectrum, max_count }
 
@@ -27,8 +27,10 @@ pub type Inspector {
   // The first sample on which the fast filter sees only this stream.
   watch_from: Int,
 
-  // The first sample that can be trusted.
+  // The first sample that can be trusted after the latest upset, and what that was. An upset is a
+  // reset, a clipped sample or the start of a stream.
   settled_at: Int,
+  upset: Reason = :warm_up,
 }
 
 pub fn Inspector.new(plan: Plan) -> Inspector {
@@ -50,10 +52,17 @@ pub fn Inspector.scan(edit self, filters: Filters) {
   block_start = @now
   var from = max(@watch_from - block_start, 0)
   while filters.next_marked(from) is some(at) {
+    decreases max_block - from
+
     time = block_start + at
+    mark = filters.mark(at)
+    if mark.is_reset or mark.is_clipped {
+      @advance(time, filters, block_start)
+      @note_upset(if mark.is_reset { :reset } else { :clipped })
+    }
 
     // A filter that stays raised for longer than one step can explain has seen a second step.
-    if filters.mark(at).is_raised and time - @last_pulse >= @plan.pulse_width() {
+    if mark.is_raised and time - @last_pulse >= @plan.pulse_width() {
       @advance(time, filters, block_start)
       @note_pulse()
     }
@@ -68,8 +77,10 @@ pub fn Inspector.scan(edit self, filters: Filters) {
 fn Inspector.note_pulse(edit self) {
   @reject_waiting(:pile_up)
   @counts.detected += 1
+
+  // An upset is blamed first, since the ringing after a reset would otherwise pass for pile-up.
   if @now - @settled_at < @plan.min_spacing() {
-    @counts.rejected.add(:warm_up)
+    @counts.rejected.add(@upset)
   } else if @now - @last_pulse < @plan.min_spacing() {
     @counts.rejected.add(:pile_up)
   } else {
@@ -77,6 +88,13 @@ fn Inspector.note_pulse(edit self) {
   }
 
   @last_pulse = @now
+}
+
+// Takes note of a reset or of clipping on the sample `now`.
+fn Inspector.note_upset(edit self, upset: Reason) {
+  @reject_waiting(upset)
+  @settled_at = @now + 1 + @plan.recovery_time
+  @upset = upset
 }
 
 fn Inspector.reject_waiting(edit self, reason: Reason) {
