@@ -24,6 +24,11 @@ export fn Counter.push(edit self, samples: [i16]) {
   }
 }
 
+// Call this at the end of a run, and whenever the digitizer has dropped samples. A pulse that's
+// still being measured is rejected as cut off. The next push starts a new stream, with the same
+// baseline.
+export fn Counter.end_stream(edit self) { @inspector.end_stream() }
+
 // Returns what has been counted since the last drain, and starts again from zero. The stream isn't
 // interrupted, and a pulse that's still being measured goes into the next drain.
 export fn Counter.drain(edit self) -> Spectrum { @inspector.drain() }

@@ -140,3 +140,27 @@ test "time at either end of the digitizer's range is unusable" {
   expect count(List.filled(200, each(i16(-30_000), 30_000))).usable_samples == 0
   expect count(List.filled(200, each(i16(-29_999), 29_999))).usable_samples == 200 - first_usable
 }
+
+test "the end of a stream cuts off a pulse that's still being measured" {
+  size = each(101, 112, 113)
+  var counter = Counter.new(small)
+  counter.push(staircase(size, [(100, 300)]))
+  counter.end_stream()
+  counter.end_stream()
+  spectrum = counter.drain()
+
+  expect spectrum.detected == 1
+  expect spectrum.rejected == Rejected { cut_off: if size < 113 { 1 } else { 0 } }
+}
+
+test "a jump between two streams is neither a pulse nor a reset, and the baseline is kept" {
+  var counter = Counter.new(small)
+  counter.push(staircase(100, [], slope: 4))
+  counter.end_stream()
+  _ = counter.drain()
+
+  counter.push(staircase(100, [(0, each(-9000, 700)), (23, 300)], slope: 4))
+  spectrum = counter.drain()
+  expect spectrum.detected == 1 and energies(spectrum) == [300]
+  expect spectrum.unusable_samples == 23 + 25
+}

@@ -132,6 +132,15 @@ fn Inspector.measure_waiting(edit self, reading: i32) {
   @is_waiting = false
 }
 
+// The next sample won't follow on from the last one. Its voltage may be anywhere, and it may come
+// just after a reset that we didn't see.
+pub fn Inspector.end_stream(edit self) {
+  @reject_waiting(:cut_off)
+  @watch_from = @now + @plan.fast_span() - 1
+  @settled_at = @watch_from + @plan.recovery_time
+  @upset = :warm_up
+}
+
 // Returns the counts and starts new ones. A pulse that's still waiting moves to the new ones.
 pub fn Inspector.drain(edit self) -> Spectrum {
   var drained = replace(edit @counts, Spectrum.empty(@plan))
