@@ -1,0 +1,222 @@
+// Compares the counter with a slow, plain model. The model sees a whole recording at once, adds up
+// each filter afresh, and judges a pulse by looking both ways from it. It calls none of the
+// library.
+
+import random
+import ../xray { Counter }
+import ../src/fixtures { small }
+import ../src/settings { Polarity, Settings }
+import ../src/spectrum { Reason, Rejected, Spectrum }
+
+// What the model knows about one sample.
+data Point { voltage: Int, stream: Int, is_pulse: Bool, upset: Reason?, is_unsettled_by: Reason? }
+
+type Model { settings: Settings, points: List<Point> = [] }
+
+fn Model.spacing(self) -> Int {
+  @settings.slow_length + @settings.fast_length + 2 * @settings.rise_time - 3
+}
+
+fn Model.sum(self, from: Int, size: Int) -> Int { @points[from..from + size].sum(p => p.voltage) }
+
+// The slow filter, on each side of every sample on which a step detected at `time` may have risen.
+fn Model.reading(self, time: Int) -> Int {
+  length = @settings.slow_length
+  earliest_rise = time - (@settings.fast_length + @settings.rise_time - 2)
+  @sum(time + @settings.rise_time - 1, length) - @sum(earliest_rise - length, length)
+}
+
+fn Model.add_stream(edit self, samples: [i16], stream: Int) {
+  s = @settings
+  span = 2 * s.fast_length + s.rise_time - 1
+  var cause = Reason.warm_up, unsettled_for = span - 1 + s.recovery_time
+  for at, sample in samples {
+    time = @points.size
+    voltage = if s.polarity is :rising { Int(sample) } else { -Int(sample) }
+    @points.push(Point { voltage, stream, is_pulse: false, upset: none, is_unsettled_by: none })
+
+    if at >= span - 1 {
+      fast = @sum(time + 1 - s.fast_length, s.fast_length) - @sum(time + 1 - span, s.fast_length)
+      recent = @points[..time].last_items(span + s.rise_time - 3)
+      @points[time].is_pulse =
+        fast >= s.pulse_threshold * s.fast_length and not recent.any(point => point.is_pulse)
+
+      if not s.clip_low < sample < s.clip_high { @points[time].upset = :clipped }
+      if fast <= -s.reset_threshold * s.fast_length { @points[time].upset = :reset }
+    }
+
+    if @points[time].upset is some(upset) { (cause, unsettled_for) = (upset, 1 + s.recovery_time) }
+    if unsettled_for + @spacing() > 0 { @points[time].is_unsettled_by = cause }
+    unsettled_for -= 1
+  }
+}
+
+// What would stop a pulse at `time` from being measured, apart from the baseline.
+fn Model.obstacle(self, time: Int) -> Reason? {
+  if time < 0 { return :warm_up }
+  if @points[time].is_unsettled_by is some(cause) { return cause }
+  if @points[..time].last_items(@spacing() - 1).any(point => point.is_pulse) { return :pile_up }
+
+  for later in time + 1..time + @spacing() {
+    if later == @points.size or @points[later].stream != @points[time].stream { return :cut_off }
+    if @points[later].upset is some(upset) { return upset }
+    if @points[later].is_pulse { return :pile_up }
+  }
+
+  none
+}
+
+// Goes through the recording, and tries on each sample the pulse that's due then, real or imagined.
+fn Model.spectrum(self) -> Spectrum {
+  s = @settings
+  var out = Spectrum { bins: List.filled(s.bin_count, 0), ev_per_bin: s.ev_per_bin }
+  var reasons = List<Reason>(), readings = 0, total = 0
+
+  for time in 1 - @spacing()..@points.size {
+    is_real = time >= 0 and @points[time].is_pulse
+    is_ready = readings >= s.baseline_readings
+    baseline = total.floor_div(s.baseline_readings)
+    out.detected += Int(is_real)
+
+    if @obstacle(time) is some(reason) {
+      if is_real { reasons.push(reason) }
+    } else if not is_real {
+      out.usable_samples += Int(is_ready)
+      if (time + @spacing() - 1) % @spacing() == 0 {
+        total += @reading(time) - if is_ready { baseline } else { 0 }
+        readings += 1
+      }
+    } else if not is_ready {
+      reasons.push(:warm_up)
+    } else {
+      micro_ev = ((@reading(time) - baseline) * s.micro_ev_per_count).floor_div(s.slow_length)
+      bin = micro_ev.floor_div(1_000_000).floor_div(s.ev_per_bin)
+      if bin < 0 { reasons.push(:below_range) }
+      if bin >= s.bin_count { reasons.push(:above_range) }
+      if 0 <= bin < s.bin_count { out.bins[bin] += 1 }
+    }
+  }
+
+  out.samples = @points.size
+  out.unusable_samples = out.samples - out.usable_samples
+  out.rejected = Rejected {
+    pile_up: reasons.count(reason => reason is :pile_up),
+    reset: reasons.count(reason => reason is :reset),
+    clipped: reasons.count(reason => reason is :clipped),
+    warm_up: reasons.count(reason => reason is :warm_up),
+    cut_off: reasons.count(reason => reason is :cut_off),
+    below_range: reasons.count(reason => reason is :below_range),
+    above_range: reasons.count(reason => reason is :above_range),
+  }
+
+  out
+}
+
+// Every count of a spectrum, so that drains can be added up.
+fn numbers(spectrum: Spectrum) -> List<Int> {
+  r = spectrum.rejected
+  var all: List<Int> = [spectrum.detected, spectrum.samples, spectrum.usable_samples]
+  all.extend([spectrum.unusable_samples, r.pile_up, r.reset, r.clipped, r.warm_up, r.cut_off])
+  all.extend([r.below_range, r.above_range])
+  for pulses in spectrum.bins { all.push(pulses) }
+  all
+}
+
+fn drain_into(edit totals: List<Int>, edit counter: Counter) {
+  drained = numbers(counter.drain())
+  expect drained[0] == drained[4..].sum() and drained[1] == drained[2] + drained[3]
+  for at, n in drained { totals[at] += n }
+}
+
+// Pushes the streams in random pieces, with random drains, and returns the counts.
+fn compare(settings: Settings, streams: [List<i16>], edit rng: random.Rng) -> Spectrum {
+  var model = Model { settings }, counter = Counter.new(settings)
+  var totals = List.filled(11 + settings.bin_count, 0)
+  for stream, samples in streams {
+    model.add_stream(samples, stream)
+
+    var at = 0
+    while at < samples.size {
+      end = min(at + rng.below(if rng.chance(0.02) { 5000 } else { 30 }), samples.size)
+      counter.push(samples[at..end])
+      if rng.chance(0.2) { drain_into(edit totals, edit counter) }
+      at = end
+    }
+
+    counter.end_stream()
+  }
+
+  drain_into(edit totals, edit counter)
+  expected = model.spectrum()
+  expect totals == numbers(expected)
+  expected
+}
+
+// A noisy ramp with steps of all sizes, glitches and resets.
+fn recording(size: Size, polarity: Polarity, edit rng: random.Rng) -> List<i16> {
+  var samples = List<i16>(), voltage = rng.between(-2000, 2000), slope = rng.between(-1, 3)
+  for _ in 0..size {
+    voltage += slope
+    if rng.chance(0.02) { voltage += rng.between(-90, 400) }
+    if rng.chance(0.005) { voltage += rng.between(10, 30) }
+    if rng.chance(0.002) { slope = rng.between(-1, 3) }
+    if voltage > 3100 or voltage < -3100 or rng.chance(0.001) { voltage = rng.between(-3050, 0) }
+
+    noisy = voltage + rng.between(-3, 3)
+    samples.push(i16(if polarity is :rising { noisy } else { -noisy }))
+  }
+
+  samples
+}
+
+const narrow = Settings {
+  ..small,
+  clip_low: -3000,
+  clip_high: 3000,
+  micro_ev_per_count: 2_345_678,
+  ev_per_bin: 7,
+  bin_count: 100,
+}
+
+type Few = Int where 1 <= it <= 4
+
+test "the counter agrees with the model, whatever the settings" (
+  polarity: Polarity,
+  lengths: [Few; 5],
+  seed: u32,
+) {
+  settings = Settings {
+    ..narrow,
+    polarity,
+    rise_time: lengths[0],
+    fast_length: lengths[1],
+    slow_length: lengths[1] + lengths[2] * lengths[2],
+    recovery_time: (lengths[3] - 1) * 3,
+    baseline_readings: lengths[4],
+  }
+
+  var rng = random.new(seed), streams = List<List<i16>>()
+  for size in [rng.below(600), rng.below(12), rng.below(300)] {
+    streams.push(recording(size, polarity, edit rng))
+  }
+
+  _ = compare(settings, streams, edit rng)
+}
+
+test "the counter agrees with the model on samples that no detector would give" (
+  streams: List<List<i16>>,
+  seed: u32,
+) {
+  var rng = random.new(seed)
+  shortest = Settings { ..narrow, rise_time: 1, fast_length: 1, slow_length: 2, recovery_time: 0 }
+  _ = compare(shortest, streams, edit rng)
+}
+
+test "the counter agrees with the model on a long recording that meets every outcome" {
+  var rng = random.new(7), streams = List<List<i16>>()
+  streams.push(recording(30_000, :rising, edit rng))
+  for _ in 0..30 { streams.push(recording(300, :rising, edit rng)) }
+
+  counted = numbers(compare(narrow, streams, edit rng))
+  expect counted[..11].all(n => n > 0) and counted[11..].sum() > 100
+}
