@@ -14,3 +14,6 @@ dist/demo > dist/demo.txt
 
 # Both runs find the chlorine's 2,000 X-rays a second, to within 5%.
 test "$(awk '$1 == "Cl" && 1900 < $4 && $4 < 2100' dist/demo.txt | wc -l)" -eq 2
+
+build tests
+dist/tests
