@@ -3,18 +3,20 @@
 // Both are differences of a running sum of the samples, so neither costs more for being long. The
 // fast filter runs on a whole block at once, and the slow one only where it's asked for.
 
-import ./settings { Plan }
+import masks
+import ./settings { Plan, Polarity }
 
-// A block's samples, sums and marks fit in the processor's first cache.
+// A block's samples and sums fit in the processor's first cache.
 pub const max_block = 2048
+
+// Samples are filtered in groups, with one bit of a u64 for each.
+const group_size = 64
 
 // What the fast filter and the clipping test say of one sample.
 pub data Mark { is_raised: Bool, is_reset: Bool, is_clipped: Bool }
 
-// A Mark is stored as a byte, which is 0 for most samples.
-const raised_bit: u8 = 1
-const reset_bit: u8 = 2
-const clipped_bit: u8 = 4
+// The same for a group. The bits past the end of a block mean nothing.
+data Marks { raised: u64 = 0, reset: u64 = 0, clipped: u64 = 0 }
 
 pub type Filters {
   plan: Plan,
@@ -26,10 +28,10 @@ pub type Filters {
   // Where the latest block begins in `sums`. All that the filters look back on lies before it.
   start: Size,
   pub readonly block_size: Size = 0,
-  marks: [u8; max_block] = [0; max_block],
+  marks: [Marks; max_block / group_size] = [Marks {}; max_block / group_size],
 }
   claim history(@plan) <= @start and @start + @block_size <= @sums.size
-  claim @block_size <= max_block and history(@plan) + max_block <= @sums.size
+  claim @block_size <= max_block and history(@plan) + max_block + group_size <= @sums.size
 
 // How far back the slow filter looks.
 fn history(plan: Plan) -> Size {
@@ -43,75 +45,136 @@ pub fn Filters.new(plan: Plan) -> Filters {
 }
 
 // Runs the filters over the stream's next samples. The other methods count from the first of these.
-pub fn Filters.load(edit self, block: [i16]) {
+pub simd fn Filters.load(edit self, block: [i16]) {
   require block.size <= max_block
   claim @block_size == block.size
 
   @start += @block_size
   @block_size = block.size
-  if @start + block.size > @sums.size {
+  if @start + block.size + group_size > @sums.size {
     kept = history(@plan)
     @sums.copy_items(@start - kept, 0, kept)
     @start = kept
   }
 
-  end = @start + block.size
-  accumulate(block, @plan, @sums[@start - 1], edit @sums[@start..end])
-  mark_samples(block, @plan, @sums[@start - @plan.fast_span()..end], edit @marks[..block.size])
-}
+  // A last group that's short is padded with zeros, whose sums the next block overwrites.
+  whole_groups = block.size / group_size
+  rest = block[whole_groups * group_size..]
+  var padded = [i16(0); group_size]
+  padded[..rest.size].copy_from(rest)
 
-fn accumulate(block: [i16], plan: Plan, earlier_sum: i32, edit sums: [i32]) {
-  require sums.size == block.size
+  // The marks are a separate pass, since loading a vector that straddles two recent stores is slow.
+  var sum = @sums[@start - 1]
+  for group in 0..block.size.ceil_div(group_size) {
+    at = group * group_size
+    samples = if group < whole_groups { block[at..][..group_size] } else { padded[..] }
+    sum = accumulate(samples, @plan.polarity, sum, edit @sums[@start + at..][..group_size])
+    @marks[group].clipped = masks.bitmask_x64(k => {
+      (samples[k] <= @plan.clip_low) | (samples[k] >= @plan.clip_high)
+    })
+  }
 
-  sign: i32 = if plan.polarity is :rising { 1 } else { -1 }
-  var sum = earlier_sum
-  for at, sample in block {
-    sum = sum +% sign * i32(sample)
-    sums[at] = sum
+  for group in 0..block.size.ceil_div(group_size) {
+    reach = @sums[@start + group * group_size - @plan.fast_span()..]
+    (@marks[group].raised, @marks[group].reset) = run_fast_filter(reach, @plan)
   }
 }
 
-// `sums` begins one span of the fast filter before the block does.
-simd fn mark_samples(block: [i16], plan: Plan, sums: [i32], edit marks: [u8]) {
-  require marks.size == block.size, sums.size == plan.fast_span() + block.size
+// Writes a group's running sums, and returns the last.
+inline fn accumulate(samples: [i16], polarity: Polarity, earlier: i32, edit sums: [i32]) -> i32 {
+  require samples.size == group_size, sums.size == group_size
 
-  size = block.size
-  before_start = sums[..size]
-  before_end = sums[plan.fast_length..][..size]
-  after_start = sums[plan.fast_span() - plan.fast_length..][..size]
-  after_end = sums[plan.fast_span()..][..size]
+  flip: i32 = if polarity is :rising { 0 } else { -1 }
+  var sum = earlier
+  for at in 0..group_size by 8 {
+    // Eight running sums take three vector additions.
+    var ones = [i32(0); 8], twos = [i32(0); 8], fours = [i32(0); 8], eights = [i32(0); 8]
+    for k in 0..8 { ones[k] = (i32(samples[at + k]) ^ flip) -% flip }
+    for k in 0..8 {
+      twos[k] = ones[k] +% if k >= 1 { ones[k - 1] } else { 0 }
+    }
+
+    for k in 0..8 {
+      fours[k] = twos[k] +% if k >= 2 { twos[k - 2] } else { 0 }
+    }
+
+    for k in 0..8 {
+      eights[k] = fours[k] +% if k >= 4 { fours[k - 4] } else { 0 }
+    }
+
+    for k in 0..8 { sums[at + k] = sum +% eights[k] }
+    sum = sum +% eights[7]
+  }
+
+  sum
+}
+
+// Returns which of a group's samples are raised, and which are reset. `sums` begins one span of the
+// fast filter before the group does.
+inline fn run_fast_filter(sums: [i32], plan: Plan) -> (u64, u64) {
+  require sums.size >= plan.fast_span() + group_size
+
+  before_start = sums[..group_size]
+  before_end = sums[plan.fast_length..][..group_size]
+  after_start = sums[plan.fast_span() - plan.fast_length..][..group_size]
+  after_end = sums[plan.fast_span()..][..group_size]
+  var fast = [i32(0); group_size]
+  for k in 0..group_size {
+    fast[k] = (after_end[k] -% after_start[k]) -% (before_end[k] -% before_start[k])
+  }
+
   pulse_level = i32(plan.pulse_threshold * plan.fast_length)
   reset_level = i32(-plan.reset_threshold * plan.fast_length)
-
-  for at in 0..size {
-    fast = (after_end[at] -% after_start[at]) -% (before_end[at] -% before_start[at])
-    is_clipped = (block[at] <= plan.clip_low) | (block[at] >= plan.clip_high)
-    marks[at] = (if fast >= pulse_level { raised_bit } else { 0 })
-      | (if fast <= reset_level { reset_bit } else { 0 })
-      | (if is_clipped { clipped_bit } else { 0 })
-  }
+  (masks.bitmask_x64(k => fast[k] >= pulse_level), masks.bitmask_x64(k => fast[k] <= reset_level))
 }
 
-// Returns the first sample at or after `from` that is raised, reset or clipped.
-pub simd fn Filters.next_marked(self, from: Size) -> Size? {
+// Returns the first sample at or after `from` that is reset or clipped, or that is raised and isn't
+// before `raised_from`.
+pub fn Filters.next_marked(self, from: Size, raised_from: Int) -> Size? {
   claim if result is some(at) { from <= at < @block_size }
 
-  for at in from..@block_size {
-    if @marks[at] != 0 { return at }
+  for group in from / group_size..@block_size.ceil_div(group_size) {
+    first = group * group_size
+    marks = @marks[group]
+    marked = marks.reset | marks.clipped | without_lowest(marks.raised, raised_from - first)
+    wanted = without_lowest(marked, from - first)
+    if wanted != 0 {
+      at = first + masks.first_set_bit(wanted)
+      return if at < @block_size { at } else { none }
+    }
   }
 
   none
 }
 
+fn without_lowest(bits: u64, count: Int) -> u64 {
+  if count <= 0 { bits } else if count < 64 { (bits >> count) << count } else { 0 }
+}
+
 pub fn Filters.mark(self, at: Size) -> Mark {
   require at < @block_size
 
-  bits = @marks[at]
+  marks = @marks[at / group_size]
+  bit = u64(1) << (at % group_size)
   Mark {
-    is_raised: (bits & raised_bit) != 0,
-    is_reset: (bits & reset_bit) != 0,
-    is_clipped: (bits & clipped_bit) != 0,
+    is_raised: (marks.raised & bit) != 0,
+    is_reset: (marks.reset & bit) != 0,
+    is_clipped: (marks.clipped & bit) != 0,
   }
+}
+
+// Returns how many samples in a row have the same mark as `at`, up to the end of its group.
+pub fn Filters.run_length(self, at: Size) -> Size {
+  require at < @block_size
+  claim 1 <= result <= @block_size - at
+
+  // Bit k is set if the sample after k has another mark.
+  marks = @marks[at / group_size]
+  changes = (marks.raised ^ (marks.raised >> 1))
+    | (marks.reset ^ (marks.reset >> 1))
+    | (marks.clipped ^ (marks.clipped >> 1))
+  lane = at % group_size
+  min(masks.first_set_bit(changes >> lane) + 1, min(group_size - lane, @block_size - at))
 }
 
 // Returns the slow filter's reading. A lone step that was detected `min_spacing() - 1` samples

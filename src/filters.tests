@@ -37,9 +37,10 @@ test "only marked samples are found" {
   filters.load(List.filled_by(300, at => if at < 100 { i16(0) } else { 20 }))
 
   // A step that just reaches the threshold raises the filter only on its flat top.
-  expect filters.next_marked(each(0, 101)) == 101
-  expect filters.next_marked(103) == 103
-  expect filters.next_marked(each(104, 300, 301)) is none
+  expect filters.next_marked(each(0, 101), 0) == 101
+  expect filters.next_marked(103, 0) == 103 and filters.next_marked(0, 103) == 103
+  expect filters.next_marked(each(104, 300, 301), 0) is none
+  expect filters.next_marked(0, 104) is none
 }
 
 test "the longest filters hold a step across the whole range, while the running sum wraps" {
@@ -48,4 +49,10 @@ test "the longest filters hold a step across the whole range, while the running 
   for _ in 0..40 { filters.load([i16(-32_768); max_block]) }
   for _ in 0..8 { filters.load([i16(32_767); max_block]) }
   expect filters.slow(max_block - 1) == 65_535 * 16_384
+}
+
+test "a run ends where its mark changes, or with its group or its block" {
+  var filters = Filters.new(Plan.new(Settings { ..small, clip_high: 5 }))
+  filters.load(List.filled_by(100, at => if at < 10 or at == 20 { i16(0) } else { 5 }))
+  expect [0, 10, 19, 20, 21, 63, 64].map(at => filters.run_length(at)) == [10, 10, 1, 1, 43, 1, 36]
 }

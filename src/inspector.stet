@@ -51,27 +51,32 @@ pub fn Inspector.scan(edit self, filters: Filters) {
 
   block_start = @now
   var from = max(@watch_from - block_start, 0)
-  while filters.next_marked(from) is some(at) {
+  while filters.next_marked(from, @next_pulse_from() - block_start) is some(at) {
     decreases max_block - from
 
     time = block_start + at
     mark = filters.mark(at)
+
+    // A digitizer can stay clipped for a long time, so take a run at once if it can hold no pulse.
+    length = if mark.is_raised { 1 } else { filters.run_length(at) }
     if mark.is_reset or mark.is_clipped {
       @advance(time, filters, block_start)
-      @note_upset(if mark.is_reset { :reset } else { :clipped })
+      @note_upset(if mark.is_reset { :reset } else { :clipped }, length)
     }
 
-    // A filter that stays raised for longer than one step can explain has seen a second step.
-    if mark.is_raised and time - @last_pulse >= @plan.pulse_width() {
+    if mark.is_raised and time >= @next_pulse_from() {
       @advance(time, filters, block_start)
       @note_pulse()
     }
 
-    from = at + 1
+    from = at + length
   }
 
   @advance(block_start + filters.block_size, filters, block_start)
 }
+
+// Until this time, the latest pulse explains a raised filter. After it, only another step can.
+fn Inspector.next_pulse_from(self) -> Int { @last_pulse + @plan.pulse_width() }
 
 // Takes note of a pulse that's detected on the sample `now`.
 fn Inspector.note_pulse(edit self) {
@@ -90,10 +95,10 @@ fn Inspector.note_pulse(edit self) {
   @last_pulse = @now
 }
 
-// Takes note of a reset or of clipping on the sample `now`.
-fn Inspector.note_upset(edit self, upset: Reason) {
+// Takes note of a reset or of clipping on the `length` samples from `now`.
+fn Inspector.note_upset(edit self, upset: Reason, length: Size) {
   @reject_waiting(upset)
-  @settled_at = @now + 1 + @plan.recovery_time
+  @settled_at = @now + length + @plan.recovery_time
   @upset = upset
 }
 

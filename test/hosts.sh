@@ -17,3 +17,6 @@ test "$(awk '$1 == "Cl" && 1900 < $4 && $4 < 2100' dist/demo.txt | wc -l)" -eq 2
 
 build tests
 dist/tests
+
+# Its timings depend on the machine, so this is only built.
+build speed
