@@ -8,8 +8,15 @@ import ./src/spectrum { Spectrum, max_count }
 // Counts the X-rays in one detector's stream. Use it from one thread at a time.
 pub type Counter { filters: Filters, inspector: Inspector }
 
+// What has been counted since the last drain.
+spec fn Counter.undrained(self) -> Spectrum { @inspector.counts }
+
 // Fails if a setting is out of its range.
 export fn Counter.new(settings: Settings) -> Counter fails BadSetting {
+  claim if succeeds {
+    result.undrained().samples == 0 and result.undrained().detected == 0
+  }
+
   plan = Plan.new(settings)
   Counter { filters: Filters.new(plan), inspector: Inspector.new(plan) }
 }
@@ -17,8 +24,11 @@ export fn Counter.new(settings: Settings) -> Counter fails BadSetting {
 // Processes the stream's next samples, of which there may be any number.
 export fn Counter.push(edit self, samples: [i16]) {
   require samples.size <= max_count - @inspector.now, "a counter takes at most 2^62 samples"
+  claim @undrained().samples == old @undrained().samples + samples.size
 
   for first in 0..samples.size by max_block {
+    invariant @undrained().samples == old @undrained().samples + first
+
     @filters.load(samples[first..min(first + max_block, samples.size)])
     @inspector.scan(@filters)
   }
@@ -27,8 +37,27 @@ export fn Counter.push(edit self, samples: [i16]) {
 // Call this at the end of a run, and whenever the digitizer has dropped samples. A pulse that's
 // still being measured is rejected as cut off. The next push starts a new stream, with the same
 // baseline.
-export fn Counter.end_stream(edit self) { @inspector.end_stream() }
+export fn Counter.end_stream(edit self) {
+  claim @undrained().samples == old @undrained().samples
+  claim @undrained().detected == old @undrained().detected
+  claim not @inspector.is_waiting
+
+  @inspector.end_stream()
+}
 
 // Returns what has been counted since the last drain, and starts again from zero. The stream isn't
 // interrupted, and a pulse that's still being measured goes into the next drain.
-export fn Counter.drain(edit self) -> Spectrum { @inspector.drain() }
+export fn Counter.drain(edit self) -> Spectrum {
+  // Every pulse is in one bin or one rejection count, and every sample is usable or unusable.
+  claim result.detected == result.bins.sum() + result.rejected.total()
+  claim result.samples == result.usable_samples + result.unusable_samples
+
+  // Nothing is lost between drains, or reported by two of them.
+  claim result.samples == old @undrained().samples and @undrained().samples == 0
+  claim result.detected + @undrained().detected == old @undrained().detected
+  claim @undrained().detected == Int(old @inspector.is_waiting)
+  claim result.bins == old @undrained().bins and result.rejected == old @undrained().rejected
+  claim result.usable_samples == old @undrained().usable_samples
+
+  @inspector.drain()
+}

@@ -32,6 +32,10 @@ pub type Inspector {
   settled_at: Int,
   upset: Reason = :warm_up,
 }
+  // **Every pulse is counted once,** unless it's the one that's waiting.
+  claim @counts.detected == @counts.entered() + Int(@is_waiting)
+  // **Every sample is counted once.**
+  claim @counts.samples == @counts.usable_samples + @counts.unusable_samples
 
 pub fn Inspector.new(plan: Plan) -> Inspector {
   watch_from = plan.fast_span() - 1
@@ -48,11 +52,14 @@ pub fn Inspector.new(plan: Plan) -> Inspector {
 // Goes through the block that the filters have just loaded.
 pub fn Inspector.scan(edit self, filters: Filters) {
   require @now + filters.block_size <= max_count
+  claim @now == old @now + filters.block_size
+  claim @counts.samples == old @counts.samples + filters.block_size
 
   block_start = @now
   var from = max(@watch_from - block_start, 0)
   while filters.next_marked(from, @next_pulse_from() - block_start) is some(at) {
     decreases max_block - from
+    invariant @counts.samples - @now == old (@counts.samples - @now)
 
     time = block_start + at
     mark = filters.mark(at)
@@ -109,6 +116,8 @@ fn Inspector.reject_waiting(edit self, reason: Reason) {
 
 // Accounts for the samples from `now` up to `until`. Anything on them has already been noted.
 fn Inspector.advance(edit self, until: Count, filters: Filters, block_start: Count) {
+  claim @now == until and @counts.samples == old @counts.samples + until - old @now
+
   spacing = @plan.min_spacing()
   due = @last_pulse + spacing - 1
   if @is_waiting and due < until { @measure_waiting(filters.slow(due - block_start)) }
@@ -132,6 +141,8 @@ fn Inspector.advance(edit self, until: Count, filters: Filters, block_start: Cou
 }
 
 fn Inspector.measure_waiting(edit self, reading: i32) {
+  proved require @is_waiting
+
   level = @baseline.level() else return @reject_waiting(:warm_up)
   @counts.add_measured(@plan, reading, level)
   @is_waiting = false

@@ -52,11 +52,22 @@ pub data Spectrum {
   unusable_samples: Count = 0,
 }
 
+pub spec fn Rejected.total(self) -> Int {
+  @pile_up + @reset + @clipped + @warm_up + @cut_off + @below_range + @above_range
+}
+
+// How many pulses have entered a bin or a rejection count.
+pub spec fn Spectrum.entered(self) -> Int { @bins.sum() + @rejected.total() }
+
 pub fn Spectrum.empty(plan: Plan) -> Spectrum {
+  claim result.bins.sum() == 0
+
   Spectrum { bins: List.filled(plan.bin_count, 0), ev_per_bin: plan.ev_per_bin }
 }
 
 pub fn Rejected.add(edit self, reason: Reason) {
+  claim @total() == old @total() + 1
+
   match reason {
     :pile_up => @pile_up += 1
     :reset => @reset += 1
@@ -70,6 +81,8 @@ pub fn Rejected.add(edit self, reason: Reason) {
 
 // Counts a pulse, given what the slow filter read for it and what it reads for no pulse.
 pub fn Spectrum.add_measured(edit self, plan: Plan, reading: i32, baseline: i32) {
+  claim @entered() == old @entered() + 1
+
   // The energy stays a fraction until it's binned, so it's rounded only once.
   scaled_energy = (Int(reading) - baseline) * plan.micro_ev_per_count
   bin = scaled_energy.floor_div(plan.slow_length * 1_000_000 * plan.ev_per_bin)
