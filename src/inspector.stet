@@ -9,6 +9,20 @@ import ./filters { Filters, max_block }
 import ./settings { Plan }
 import ./spectrum { Count, Reason, Spectrum, max_count }
 
+// What has happened since the inspector was made. Only the proofs use it, so it's never stored.
+spec data History {
+  // When each pulse was detected, and which of those entered the histogram.
+  pulses: List<Int>,
+  binned: List<Int>,
+
+  // Each run of samples that was reset or clipped, from its first sample to just past its last.
+  upsets: List<(Int, Int)>,
+
+  // How many pulses earlier drains have returned, and how many of those were in a bin.
+  drained_pulses: Int,
+  drained_binned: Int,
+}
+
 // Times are numbers of samples since the inspector was made.
 pub type Inspector {
   plan: Plan,
@@ -31,11 +45,39 @@ pub type Inspector {
   // reset, a clipped sample or the start of a stream.
   settled_at: Int,
   upset: Reason = :warm_up,
+  history: ProofOnly<History>,
 }
   // **Every pulse is counted once,** unless it's the one that's waiting.
   claim @counts.detected == @counts.entered() + Int(@is_waiting)
+  claim @history.pulses.size == @history.drained_pulses + @counts.detected
   // **Every sample is counted once.**
   claim @counts.samples == @counts.usable_samples + @counts.unusable_samples
+  // **Each count in the histogram is a different detected pulse.**
+  claim @history.binned.size == @history.drained_binned + @counts.bins.sum()
+  claim every time in @history.binned { @history.pulses.has(time) }
+  claim every i in 1..@history.binned.size { @history.binned[i - 1] < @history.binned[i] }
+  // **None of those is near another pulse, a reset or a clipped sample,** on either side.
+  claim every time in @history.binned { is_alone(time, @history, @plan) }
+  // The rest is why that stays true.
+  claim if @is_waiting {
+    is_alone(@last_pulse, @history, @plan) and @history.pulses.has(@last_pulse)
+  }
+  claim if @is_waiting { @now < @last_pulse + @plan.min_spacing() }
+  claim @last_pulse <= @now and every time in @history.pulses { time <= @last_pulse }
+  claim every time in @history.binned {
+    time + @plan.min_spacing() <= @now and if @is_waiting { time < @last_pulse }
+  }
+  claim every (_, end) in @history.upsets { end + @plan.recovery_time <= @settled_at }
+
+// The spacing is spelled out as README.md gives it, so that a slip in `min_spacing` breaks the
+// proof.
+spec fn is_alone(time: Int, history: History, plan: Plan) -> Bool {
+  spacing = plan.slow_length + plan.fast_length + 2 * plan.rise_time - 3
+  (every other in history.pulses { other == time or (other - time).abs() >= spacing })
+    and every (first, end) in history.upsets {
+      time + spacing <= first or end + plan.recovery_time + spacing <= time
+    }
+}
 
 pub fn Inspector.new(plan: Plan) -> Inspector {
   watch_from = plan.fast_span() - 1
@@ -46,6 +88,9 @@ pub fn Inspector.new(plan: Plan) -> Inspector {
     last_pulse: -plan.min_spacing(),
     watch_from,
     settled_at: watch_from + plan.recovery_time,
+    history: proof_only(
+      History { pulses: [], binned: [], upsets: [], drained_pulses: 0, drained_binned: 0 }
+    ),
   }
 }
 
@@ -59,6 +104,7 @@ pub fn Inspector.scan(edit self, filters: Filters) {
   var from = max(@watch_from - block_start, 0)
   while filters.next_marked(from, @next_pulse_from() - block_start) is some(at) {
     decreases max_block - from
+    invariant block_start <= @now <= block_start + min(from, filters.block_size)
     invariant @counts.samples - @now == old (@counts.samples - @now)
 
     time = block_start + at
@@ -87,6 +133,8 @@ fn Inspector.next_pulse_from(self) -> Int { @last_pulse + @plan.pulse_width() }
 
 // Takes note of a pulse that's detected on the sample `now`.
 fn Inspector.note_pulse(edit self) {
+  proved require @last_pulse < @now
+
   @reject_waiting(:pile_up)
   @counts.detected += 1
 
@@ -100,13 +148,15 @@ fn Inspector.note_pulse(edit self) {
   }
 
   @last_pulse = @now
+  @history = proof_only(History { ..@history, pulses: @history.pulses + [@now] })
 }
 
 // Takes note of a reset or of clipping on the `length` samples from `now`.
 fn Inspector.note_upset(edit self, upset: Reason, length: Size) {
   @reject_waiting(upset)
-  @settled_at = @now + length + @plan.recovery_time
+  @settled_at = max(@settled_at, @now + length + @plan.recovery_time)
   @upset = upset
+  @history = proof_only(History { ..@history, upsets: @history.upsets + [(@now, @now + length)] })
 }
 
 fn Inspector.reject_waiting(edit self, reason: Reason) {
@@ -116,11 +166,22 @@ fn Inspector.reject_waiting(edit self, reason: Reason) {
 
 // Accounts for the samples from `now` up to `until`. Anything on them has already been noted.
 fn Inspector.advance(edit self, until: Count, filters: Filters, block_start: Count) {
+  proved require @now <= until
   claim @now == until and @counts.samples == old @counts.samples + until - old @now
 
   spacing = @plan.min_spacing()
   due = @last_pulse + spacing - 1
-  if @is_waiting and due < until { @measure_waiting(filters.slow(due - block_start)) }
+  if @is_waiting and due < until {
+    @is_waiting = false
+    if @baseline.level() is some(level) {
+      spec binned_before = @counts.bins.sum()
+      @counts.add_measured(@plan, filters.slow(due - block_start), level)
+      spec added = if @counts.bins.sum() > binned_before { [@last_pulse] } else { [] }
+      @history = proof_only(History { ..@history, binned: @history.binned + added })
+    } else {
+      @counts.rejected.add(:warm_up)
+    }
+  }
 
   // On a clear sample, the slow filter reads just what it would for a pulse with no height.
   clear_from = max(@now, max(@last_pulse, @settled_at) + 2 * spacing - 1)
@@ -140,20 +201,12 @@ fn Inspector.advance(edit self, until: Count, filters: Filters, block_start: Cou
   @now = until
 }
 
-fn Inspector.measure_waiting(edit self, reading: i32) {
-  proved require @is_waiting
-
-  level = @baseline.level() else return @reject_waiting(:warm_up)
-  @counts.add_measured(@plan, reading, level)
-  @is_waiting = false
-}
-
 // The next sample won't follow on from the last one. Its voltage may be anywhere, and it may come
 // just after a reset that we didn't see.
 pub fn Inspector.end_stream(edit self) {
   @reject_waiting(:cut_off)
   @watch_from = @now + @plan.fast_span() - 1
-  @settled_at = @watch_from + @plan.recovery_time
+  @settled_at = max(@settled_at, @watch_from + @plan.recovery_time)
   @upset = :warm_up
 }
 
@@ -164,6 +217,14 @@ pub fn Inspector.drain(edit self) -> Spectrum {
     drained.detected -= 1
     @counts.detected = 1
   }
+
+  @history = proof_only(
+    History {
+      ..@history,
+      drained_pulses: @history.drained_pulses + drained.detected,
+      drained_binned: @history.drained_binned + drained.bins.sum(),
+    }
+  )
 
   drained
 }

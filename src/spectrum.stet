@@ -82,6 +82,7 @@ pub fn Rejected.add(edit self, reason: Reason) {
 // Counts a pulse, given what the slow filter read for it and what it reads for no pulse.
 pub fn Spectrum.add_measured(edit self, plan: Plan, reading: i32, baseline: i32) {
   claim @entered() == old @entered() + 1
+  claim old @bins.sum() <= @bins.sum() <= old @bins.sum() + 1
 
   // The energy stays a fraction until it's binned, so it's rounded only once.
   scaled_energy = (Int(reading) - baseline) * plan.micro_ev_per_count
