@@ -1,5 +1,8 @@
 // Turns an X-ray detector's raw samples into an energy spectrum.
 
+// A panic would end the lab's program in the middle of a run.
+must not panic
+
 import ./src/filters { Filters, max_block }
 import ./src/inspector { Inspector }
 import ./src/settings { BadSetting, Plan, Settings }
@@ -25,6 +28,8 @@ export fn Counter.new(settings: Settings) -> Counter fails BadSetting {
 export fn Counter.push(edit self, samples: [i16]) {
   require samples.size <= max_count - @inspector.now, "a counter takes at most 2^62 samples"
   claim @undrained().samples == old @undrained().samples + samples.size
+  claim never allocates
+  claim terminates
 
   for first in 0..samples.size by max_block {
     invariant @undrained().samples == old @undrained().samples + first

@@ -23,7 +23,9 @@ spec data History {
   drained_binned: Int,
 }
 
-// Times are numbers of samples since the inspector was made.
+// A number of samples since the inspector was made, with room for a recovery on either side.
+type Time = Int where -(1 << 33) <= it <= max_count + (1 << 33)
+
 pub type Inspector {
   plan: Plan,
   baseline: Baseline,
@@ -35,15 +37,15 @@ pub type Inspector {
   pub readonly now: Count = 0,
 
   // When the latest pulse was detected, and whether it's waiting to be measured.
-  last_pulse: Int,
+  last_pulse: Time,
   pub readonly is_waiting: Bool = false,
 
   // The first sample on which the fast filter sees only this stream.
-  watch_from: Int,
+  watch_from: Time,
 
   // The first sample that can be trusted after the latest upset, and what that was. An upset is a
   // reset, a clipped sample or the start of a stream.
-  settled_at: Int,
+  settled_at: Time,
   upset: Reason = :warm_up,
   history: ProofOnly<History>,
 }
@@ -62,12 +64,17 @@ pub type Inspector {
   claim if @is_waiting {
     is_alone(@last_pulse, @history, @plan) and @history.pulses.has(@last_pulse)
   }
-  claim if @is_waiting { @now < @last_pulse + @plan.min_spacing() }
+  claim if @is_waiting {
+    @last_pulse >= 0 and @now < @last_pulse + @plan.min_spacing()
+  }
   claim @last_pulse <= @now and every time in @history.pulses { time <= @last_pulse }
   claim every time in @history.binned {
     time + @plan.min_spacing() <= @now and if @is_waiting { time < @last_pulse }
   }
+  claim @watch_from < @now + @plan.fast_span()
   claim every (_, end) in @history.upsets { end + @plan.recovery_time <= @settled_at }
+  // No count can overflow before the time does.
+  claim @counts.samples <= @now and @counts.detected <= max(@last_pulse + 1, 0)
 
 // The spacing is spelled out as README.md gives it, so that a slip in `min_spacing` breaks the
 // proof.
@@ -102,7 +109,7 @@ pub fn Inspector.scan(edit self, filters: Filters) {
 
   block_start = @now
   var from = max(@watch_from - block_start, 0)
-  while filters.next_marked(from, @next_pulse_from() - block_start) is some(at) {
+  while filters.next_marked(from, max(@next_pulse_from() - block_start, 0)) is some(at) {
     decreases max_block - from
     invariant block_start <= @now <= block_start + min(from, filters.block_size)
     invariant @counts.samples - @now == old (@counts.samples - @now)
@@ -133,7 +140,7 @@ fn Inspector.next_pulse_from(self) -> Int { @last_pulse + @plan.pulse_width() }
 
 // Takes note of a pulse that's detected on the sample `now`.
 fn Inspector.note_pulse(edit self) {
-  proved require @last_pulse < @now
+  proved require @last_pulse < @now < max_count
 
   @reject_waiting(:pile_up)
   @counts.detected += 1
@@ -153,6 +160,8 @@ fn Inspector.note_pulse(edit self) {
 
 // Takes note of a reset or of clipping on the `length` samples from `now`.
 fn Inspector.note_upset(edit self, upset: Reason, length: Size) {
+  proved require @now + length <= max_count
+
   @reject_waiting(upset)
   @settled_at = max(@settled_at, @now + length + @plan.recovery_time)
   @upset = upset
@@ -166,7 +175,7 @@ fn Inspector.reject_waiting(edit self, reason: Reason) {
 
 // Accounts for the samples from `now` up to `until`. Anything on them has already been noted.
 fn Inspector.advance(edit self, until: Count, filters: Filters, block_start: Count) {
-  proved require @now <= until
+  proved require block_start <= @now <= until <= block_start + filters.block_size
   claim @now == until and @counts.samples == old @counts.samples + until - old @now
 
   spacing = @plan.min_spacing()

@@ -66,6 +66,7 @@ pub fn Spectrum.empty(plan: Plan) -> Spectrum {
 }
 
 pub fn Rejected.add(edit self, reason: Reason) {
+  proved require @total() < max_count
   claim @total() == old @total() + 1
 
   match reason {
@@ -81,6 +82,7 @@ pub fn Rejected.add(edit self, reason: Reason) {
 
 // Counts a pulse, given what the slow filter read for it and what it reads for no pulse.
 pub fn Spectrum.add_measured(edit self, plan: Plan, reading: i32, baseline: i32) {
+  proved require @entered() < max_count
   claim @entered() == old @entered() + 1
   claim old @bins.sum() <= @bins.sum() <= old @bins.sum() + 1
 
