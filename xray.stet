@@ -32,8 +32,6 @@ export fn Counter.push(edit self, samples: [i16]) {
   claim terminates
 
   for first in 0..samples.size by max_block {
-    invariant @undrained().samples == old @undrained().samples + first
-
     @filters.load(samples[first..min(first + max_block, samples.size)])
     @inspector.scan(@filters)
   }

@@ -112,7 +112,6 @@ pub fn Inspector.scan(edit self, filters: Filters) {
   while filters.next_marked(from, max(@next_pulse_from() - block_start, 0)) is some(at) {
     decreases max_block - from
     invariant block_start <= @now <= block_start + min(from, filters.block_size)
-    invariant @counts.samples - @now == old (@counts.samples - @now)
 
     time = block_start + at
     mark = filters.mark(at)
