@@ -20,6 +20,14 @@ export fn Counter.new(settings: Settings) -> Counter fails BadSetting {
     result.undrained().samples == 0 and result.undrained().detected == 0
   }
 
+  // What counts as too close is set by the caller's own numbers.
+  claim if succeeds {
+    result.inspector.plan.rise_time == settings.rise_time
+      and result.inspector.plan.fast_length == settings.fast_length
+      and result.inspector.plan.slow_length == settings.slow_length
+      and result.inspector.plan.recovery_time == settings.recovery_time
+  }
+
   plan = Plan.new(settings)
   Counter { filters: Filters.new(plan), inspector: Inspector.new(plan) }
 }

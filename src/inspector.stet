@@ -27,7 +27,7 @@ spec data History {
 type Time = Int where -(1 << 33) <= it <= max_count + (1 << 33)
 
 pub type Inspector {
-  plan: Plan,
+  pub readonly plan: Plan,
   baseline: Baseline,
 
   // The counts since the last drain. Its `detected` includes a pulse that's still waiting.
@@ -60,6 +60,7 @@ pub type Inspector {
   claim every i in 1..@history.binned.size { @history.binned[i - 1] < @history.binned[i] }
   // **None of those is near another pulse, a reset or a clipped sample,** on either side.
   claim every time in @history.binned { is_alone(time, @history, @plan) }
+  claim every method { @plan == old @plan }
   // The rest is why that stays true.
   claim if @is_waiting {
     is_alone(@last_pulse, @history, @plan) and @history.pulses.has(@last_pulse)
