@@ -13,3 +13,12 @@
 5. An X-ray's energy doesn't depend on the ramp beneath it, before or after a reset.
 6. The same specimen gives the same counts per usable second, however many pulses are rejected.
 7. It makes no difference how the samples are cut into pushes, or when the counts are drained.
+
+## Other rules
+- A pulse with several reasons for rejection is counted under the first to arise. If it comes just after both a reset and another pulse, the reset is blamed.
+- Ringing after a reset that crosses the threshold is detected as pulses, and rejected under `reset`.
+- A sample that's both part of a reset and clipped counts as a reset.
+- A stream begins as if a reset had just ended, so its first `recovery_time` is unusable. Nothing is detected until the fast filter has filled.
+- A new counter measures nothing until it has `baseline_readings` readings, which takes that many minimum spacings of quiet time. The baseline is kept through drains and from one stream to the next.
+- The thresholds apply to the fast filter as it is, with no baseline taken off. A ramp lowers the pulse threshold by its slope times `fast_length + rise_time - 1`.
+- Time is judged when a pulse would be measured, which is one minimum spacing after it arrives. So a pulse's unusable time may be split between two drains.
