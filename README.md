@@ -63,7 +63,7 @@ out/xray.h describes each setting and each reason for rejection. Two pulses are 
 One core of a recent Xeon counts 500 to 1,000 million samples a second, at up to a million X-rays a second. hosts/c/speed.c measures that, and is built as the demo is.
 
 ## What it can't see
-- Two X-rays within about `fast_length + rise_time` samples may be detected as one, with up to the sum of their energies.
+- Two X-rays that begin fewer than `2 * (fast_length + rise_time) - 3` samples apart (15 above) may be detected as one, with up to the sum of their energies.
 - An X-ray that sets off a reset is rejected, and a large one is likelier to. So a line reads low by its step's share of the ramp, which is 2% for iron in the demo. That's the same at every count rate.
 
 ## What's proved

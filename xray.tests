@@ -1,4 +1,4 @@
-import ./src/fixtures { small }
+import ./src/fixtures { small, typical }
 import ./src/spectrum { Rejected }
 
 // With the `small` settings, the first 5 samples fill the fast filter, 5 more are for recovery, and
@@ -78,6 +78,38 @@ test "two pulses at the minimum spacing are both measured" {
 
 test "two steps that the fast filter can't tell apart are one pulse of their sum" {
   expect energies(count(staircase(200, [(100, 300), (100 + each(0..3), 400)]))) == [700]
+}
+
+// A step that rises in equal parts, on `rise_time` samples from `at`.
+fn even_step(at: Int, height: Int, rise_time: Int) -> List<(Int, Int)> {
+  List.filled_by(rise_time, k => (at + k, height / rise_time))
+}
+
+test "two of the smallest steps are one pulse when 14 samples apart, and two when 15" {
+  apart = each(14, 15)
+  steps = even_step(1000, 50, 5) + even_step(1000 + apart, 50, 5)
+  expect count(staircase(1200, steps), typical).detected == if apart == 14 { 1 } else { 2 }
+}
+
+test "steps of any size and speed are told apart from README.md's bound on, and not always before" {
+  rise_time = each(1, 2, 5)
+  fast_length = each(1, 4)
+  settings = Settings { ..small, rise_time, fast_length }
+  bound = 2 * (fast_length + rise_time) - 3
+
+  shapes = [(20, 1), (20, rise_time), (900, 1), (900, rise_time)]
+  var is_ever_missed = false
+  for (first, first_rise) in shapes {
+    for (second, second_rise) in shapes {
+      for apart in bound - 1..bound + 20 {
+        steps = even_step(30, first, first_rise) + even_step(30 + apart, second, second_rise)
+        detected = count(staircase(100, steps), settings).detected
+        if apart >= bound { expect detected == 2 } else if detected == 1 { is_ever_missed = true }
+      }
+    }
+  }
+
+  expect is_ever_missed
 }
 
 test "a rejected pulse still spoils the next one" {

@@ -19,3 +19,21 @@ pub const small = Settings {
   ev_per_bin: 1,
   bin_count: 1000,
 }
+
+// README.md's settings, with a pulse width of 15 samples and a minimum spacing of 51. A pulse's bin
+// is half its height.
+pub const typical = Settings {
+  polarity: :rising,
+  rise_time: 5,
+  fast_length: 4,
+  slow_length: 40,
+  pulse_threshold: 50,
+  reset_threshold: 200,
+  recovery_time: 80,
+  clip_low: -32_768,
+  clip_high: 32_767,
+  baseline_readings: 256,
+  micro_ev_per_count: 5_000_000,
+  ev_per_bin: 10,
+  bin_count: 2048,
+}
