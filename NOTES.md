@@ -3,6 +3,7 @@
 ## Open questions about the spec
 - **What does the digitizer deliver?** The spec doesn't say. We take signed 16-bit samples at a steady rate, from a preamplifier whose voltage ramps one way and is reset the other way. A preamplifier whose steps decay needs a correction that isn't here.
 - **What is usable time?** We count a sample as usable if an X-ray that was due to be measured on it would have been. That's the definition that makes counts per usable second independent of the count rate.
+- **How slow may a reset be?** A fall is a reset once the fast filter sees it drop by `reset_threshold`, which takes that much within `fast_length + rise_time - 1` samples (25 counts a sample in README.md). A pulse is rejected if it would be measured on any sample that the filter was then looking at. A slower fall can't be told from the ramp, and an X-ray on top of one that only just qualifies can hide it for a few samples. So set the threshold well below what a reset does.
 - **Where does a pulse go if a drain comes while it's being measured?** Into the next drain, both as detected and as a bin or a rejection, so that each drain adds up by itself.
 
 ## Rules that must always hold
@@ -21,4 +22,4 @@
 - A stream begins as if a reset had just ended, so its first `recovery_time` is unusable. Nothing is detected until the fast filter has filled.
 - A new counter measures nothing until it has `baseline_readings` readings, which takes that many minimum spacings of quiet time. The baseline is kept through drains and from one stream to the next.
 - The thresholds apply to the fast filter as it is, with no baseline taken off. A ramp lowers the pulse threshold by its slope times `fast_length + rise_time - 1`.
-- Time is judged when a pulse would be measured, which is one minimum spacing after it arrives. So a pulse's unusable time may be split between two drains.
+- Time is judged when a pulse would be measured, which is one minimum spacing and `fast_length` after it arrives. A reset, a clipped sample or the end of the stream rejects it until then. So a pulse's unusable time may be split between two drains.

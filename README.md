@@ -69,7 +69,7 @@ One core of a recent Xeon counts 500 to 1,000 million samples a second, at up to
 ## What's proved
 For all settings and samples, however the calls are ordered:
 - Every detected pulse enters exactly one histogram bin or one rejection count, and each drain's counts add up to its `detected`. A pulse that's still being measured is carried into the next drain.
-- No pulse in the histogram is too close to another detected pulse, so two that are too close are both rejected. Nor is it that close to a detected reset or clipped sample, or to the recovery time after one.
+- No pulse in the histogram is too close to another detected pulse, so two that are too close are both rejected. Nor is it that close to a detected reset or clipped sample, or to the recovery time after one. Before one, the margin is `fast_length` wider.
 - Each drain's usable and unusable time add up to exactly the samples pushed since the last one.
 - No call overflows or reads out of range, and a push always ends and never allocates.
 

@@ -51,7 +51,7 @@ export fn Counter.push(edit self, samples: [i16]) {
 export fn Counter.end_stream(edit self) {
   claim @undrained().samples == old @undrained().samples
   claim @undrained().detected == old @undrained().detected
-  claim not @inspector.is_waiting
+  claim @inspector.waiting() == 0
 
   @inspector.end_stream()
 }
@@ -66,7 +66,7 @@ export fn Counter.drain(edit self) -> Spectrum {
   // Nothing is lost between drains, or reported by two of them.
   claim result.samples == old @undrained().samples and @undrained().samples == 0
   claim result.detected + @undrained().detected == old @undrained().detected
-  claim @undrained().detected == Int(old @inspector.is_waiting)
+  claim @undrained().detected == (old @inspector).waiting()
   claim result.bins == old @undrained().bins and result.rejected == old @undrained().rejected
   claim result.usable_samples == old @undrained().usable_samples
 

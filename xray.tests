@@ -2,7 +2,7 @@ import ./src/fixtures { small, typical }
 import ./src/spectrum { Rejected }
 
 // With the `small` settings, the first 5 samples fill the fast filter, 5 more are for recovery, and
-// the first clear one comes 25 later. The baseline is read on samples 39 and 52.
+// the first clear one comes 27 later. The baseline is read on samples 39 and 52.
 const first_usable = 53
 
 // A ramp with a step of the given height at each given time.
@@ -129,7 +129,7 @@ test "a pulse before the baseline is known is rejected" {
 
 test "a pulse that's being measured during a drain goes into the next one" {
   samples = staircase(200, [(100, 300)])
-  cut = each(100..113)
+  cut = each(100..115)
   var counter = Counter.new(small)
   counter.push(samples[..cut])
   first = counter.drain()
@@ -141,17 +141,46 @@ test "a pulse that's being measured during a drain goes into the next one" {
   expect counter.drain() == Spectrum { bins: List.filled(1000, 0), ev_per_bin: 1 }
 }
 
+test "a drain carries over two pulses that are both being measured" {
+  samples = staircase(200, [(100, 300), (113, 400)])
+  var counter = Counter.new(small)
+  counter.push(samples[..114])
+  expect counter.drain().detected == 0
+  counter.push(samples[114..])
+  second = counter.drain()
+  expect second.detected == 2 and energies(second) == [300, 400]
+}
+
 // A drop on sample 100 is marked until 104, so the voltage has settled by 110.
 const reset = (100, -5000)
 
 test "the baseline carries on through a reset" {
-  spectrum = count(staircase(200, [(87, 300), reset, (123, 400)], slope: 4))
+  spectrum = count(staircase(200, [(85, 300), reset, (123, 400)], slope: 4))
   expect spectrum.detected == 2 and energies(spectrum) == [300, 400]
 }
 
 test "a pulse just before or just after a reset is rejected" {
-  spectrum = count(staircase(200, [reset, (each(88, 99, 105, 122), 300)]))
+  spectrum = count(staircase(200, [reset, (each(86, 88, 99, 105, 122), 300)]))
   expect spectrum.detected == 1 and spectrum.rejected == Rejected { reset: 1 }
+}
+
+// The voltage falls steadily for 40 samples. At 25 counts a sample, it only just makes a reset.
+fn slow_reset(at: Int, per_sample: Int) -> List<(Int, Int)> { even_step(at, -40 * per_sample, 40) }
+
+const quick_start = Settings { ..typical, baseline_readings: 4 }
+
+test "a pulse is rejected if a slow reset begins on any sample that would measure it" {
+  steps = slow_reset(each(1011..=1043), each(25, 26, 30, 31)) + [(1000, 1000)]
+  spectrum = count(staircase(1200, steps), quick_start)
+  expect spectrum.detected == 1 and spectrum.rejected == Rejected { reset: 1 }
+}
+
+test "a slow reset never moves a pulse into another bin, or spoils the baseline" {
+  // With one reading in the baseline, any that the reset spoiled would show in the last pulse.
+  at = each(1011..1170)
+  samples = staircase(at + 260, slow_reset(at, 25) + [(1000, 1000), (at + 180, 1000)])
+  spectrum = count(samples, Settings { ..typical, baseline_readings: 1 })
+  expect energies(spectrum) == if at < 1045 { [500] } else { [500, 500] }
 }
 
 test "ringing after a reset is blamed on the reset" {
@@ -160,7 +189,7 @@ test "ringing after a reset is blamed on the reset" {
 }
 
 test "a reset and its recovery are unusable" {
-  expect count(staircase(200, [reset])).unusable_samples == first_usable + 10 + 25
+  expect count(staircase(200, [reset])).unusable_samples == first_usable + 10 + 27
 }
 
 test "a step that's cut short by the digitizer's range is rejected" {
@@ -174,7 +203,7 @@ test "time at either end of the digitizer's range is unusable" {
 }
 
 test "the end of a stream cuts off a pulse that's still being measured" {
-  size = each(101, 112, 113)
+  size = each(101, 112, 113, 114, 115)
   var counter = Counter.new(small)
   counter.push(staircase(size, [(100, 300)]))
   counter.end_stream()
@@ -182,7 +211,7 @@ test "the end of a stream cuts off a pulse that's still being measured" {
   spectrum = counter.drain()
 
   expect spectrum.detected == 1
-  expect spectrum.rejected == Rejected { cut_off: if size < 113 { 1 } else { 0 } }
+  expect spectrum.rejected == Rejected { cut_off: if size < 115 { 1 } else { 0 } }
 }
 
 test "a jump between two streams is neither a pulse nor a reset, and the baseline is kept" {
@@ -194,5 +223,5 @@ test "a jump between two streams is neither a pulse nor a reset, and the baselin
   counter.push(staircase(100, [(0, each(-9000, 700)), (23, 300)], slope: 4))
   spectrum = counter.drain()
   expect spectrum.detected == 1 and energies(spectrum) == [300]
-  expect spectrum.unusable_samples == 23 + 25
+  expect spectrum.unusable_samples == 23 + 27
 }

@@ -35,7 +35,7 @@ pub type Filters {
 
 // How far back the slow filter looks.
 fn history(plan: Plan) -> Size {
-  plan.detection_lag() + 2 * plan.slow_length + plan.slow_gap()
+  plan.fast_span() - 1 + 2 * plan.slow_length + plan.slow_gap()
 }
 
 // The filters begin as if every earlier sample had been 0.
@@ -177,13 +177,13 @@ pub fn Filters.run_length(self, at: Size) -> Size {
   min(masks.first_set_bit(changes >> lane) + 1, min(group_size - lane, @block_size - at))
 }
 
-// Returns the slow filter's reading. A lone step that was detected `min_spacing() - 1` samples
+// Returns the slow filter's reading. A lone step that was detected `wait_time() - 1` samples
 // before `at` adds exactly its height times the filter's length to that.
 pub fn Filters.slow(self, at: Size) -> i32 {
   require at < @block_size
 
-  // The filter runs late, so that any step which it has reached has also been detected.
-  after_end = @start + at - @plan.detection_lag()
+  // The filter runs late, so that any step or reset which it has reached has also been detected.
+  after_end = @start + at - (@plan.fast_span() - 1)
   before_end = after_end - @plan.slow_length - @plan.slow_gap()
   after = @sums[after_end] -% @sums[after_end - @plan.slow_length]
   before = @sums[before_end] -% @sums[before_end - @plan.slow_length]

@@ -25,7 +25,7 @@ test "both filters equal plain sums, across blocks of every size" {
       fast = sign * trapezoid(samples, first + at, 2, 2)
       is_clipped = samples[first + at] >= 30_000
       expect filters.mark(at) == Mark { is_raised: fast >= 40, is_reset: fast <= -200, is_clipped }
-      expect filters.slow(at) == sign * trapezoid(samples, first + at - 3, 8, 5)
+      expect filters.slow(at) == sign * trapezoid(samples, first + at - 5, 8, 5)
     }
 
     first += size
@@ -48,7 +48,10 @@ test "the longest filters hold a step across the whole range, while the running 
   var filters = Filters.new(Plan.new(longest))
   for _ in 0..40 { filters.load([i16(-32_768); max_block]) }
   for _ in 0..8 { filters.load([i16(32_767); max_block]) }
-  expect filters.slow(max_block - 1) == 65_535 * 16_384
+
+  // The slow filter runs one sample late.
+  filters.load([i16(32_767)])
+  expect filters.slow(0) == 65_535 * 16_384
 }
 
 test "a run ends where its mark changes, or with its group or its block" {

@@ -1,6 +1,6 @@
 // Decides which pulses can be measured, and which samples are usable time.
 //
-// A pulse waits until `min_spacing - 1` more samples have gone by, and is measured on the last of
+// A pulse waits until `wait_time - 1` more samples have gone by, and is measured on the last of
 // them unless something has spoiled it. A sample is usable if a pulse that was due to be measured
 // on it would have been. So pulses and time are held to one test, and their ratio is the true rate.
 
@@ -26,19 +26,23 @@ spec data History {
 // A number of samples since the inspector was made, with room for a recovery on either side.
 type Time = Int where -(1 << 33) <= it <= max_count + (1 << 33)
 
+// When a pulse was detected, and whether it's waiting to be measured.
+data Pulse { time: Time, is_waiting: Bool = false }
+type Which = earlier | latest
+
 pub type Inspector {
   pub readonly plan: Plan,
   baseline: Baseline,
 
-  // The counts since the last drain. Its `detected` includes a pulse that's still waiting.
+  // The counts since the last drain. Its `detected` includes the pulses that are still waiting.
   pub readonly counts: Spectrum,
 
   // The first sample that hasn't been counted as usable or unusable.
   pub readonly now: Count = 0,
 
-  // When the latest pulse was detected, and whether it's waiting to be measured.
-  last_pulse: Time,
-  pub readonly is_waiting: Bool = false,
+  // The last two pulses. The wait is longer than the minimum spacing, so both may be waiting.
+  earlier: Pulse,
+  latest: Pulse,
 
   // The first sample on which the fast filter sees only this stream.
   watch_from: Time,
@@ -49,8 +53,8 @@ pub type Inspector {
   upset: Reason = :warm_up,
   history: ProofOnly<History>,
 }
-  // **Every pulse is counted once,** unless it's the one that's waiting.
-  claim @counts.detected == @counts.entered() + Int(@is_waiting)
+  // **Every pulse is counted once,** unless it's waiting.
+  claim @counts.detected == @counts.entered() + Int(@earlier.is_waiting) + Int(@latest.is_waiting)
   claim @history.pulses.size == @history.drained_pulses + @counts.detected
   // **Every sample is counted once.**
   claim @counts.samples == @counts.usable_samples + @counts.unusable_samples
@@ -62,20 +66,28 @@ pub type Inspector {
   claim every time in @history.binned { is_alone(time, @history, @plan) }
   claim every method { @plan == old @plan }
   // The rest is why that stays true.
-  claim if @is_waiting {
-    is_alone(@last_pulse, @history, @plan) and @history.pulses.has(@last_pulse)
-  }
-  claim if @is_waiting {
-    @last_pulse >= 0 and @now < @last_pulse + @plan.min_spacing()
-  }
-  claim @last_pulse <= @now and every time in @history.pulses { time <= @last_pulse }
-  claim every time in @history.binned {
-    time + @plan.min_spacing() <= @now and if @is_waiting { time < @last_pulse }
-  }
+  claim may_wait(@earlier, @now, @history, @plan) and may_wait(@latest, @now, @history, @plan)
+  claim if @earlier.is_waiting { @earlier.time + @plan.min_spacing() <= @latest.time }
+  claim @latest.time <= @now and every time in @history.pulses { time <= @latest.time }
+  claim every time in @history.binned { time + @plan.wait_time() <= @now }
   claim @watch_from < @now + @plan.fast_span()
   claim every (_, end) in @history.upsets { end + @plan.recovery_time <= @settled_at }
   // No count can overflow before the time does.
-  claim @counts.samples <= @now and @counts.detected <= max(@last_pulse + 1, 0)
+  claim @counts.samples <= @now and @counts.detected <= max(@latest.time + 1, 0)
+
+// How many pulses are waiting to be measured.
+pub fn Inspector.waiting(self) -> Int { Int(@earlier.is_waiting) + Int(@latest.is_waiting) }
+
+spec fn may_wait(pulse: Pulse, now: Int, history: History, plan: Plan) -> Bool {
+  if pulse.is_waiting {
+    0 <= pulse.time
+      and now < pulse.time + plan.wait_time()
+      and history.pulses.has(pulse.time)
+      and is_alone(pulse.time, history, plan)
+  } else {
+    true
+  }
+}
 
 // The spacing is spelled out as README.md gives it, so that a slip in `min_spacing` breaks the
 // proof.
@@ -83,7 +95,7 @@ spec fn is_alone(time: Int, history: History, plan: Plan) -> Bool {
   spacing = plan.slow_length + plan.fast_length + 2 * plan.rise_time - 3
   (every other in history.pulses { other == time or (other - time).abs() >= spacing })
     and every (first, end) in history.upsets {
-      time + spacing <= first or end + plan.recovery_time + spacing <= time
+      time + spacing + plan.fast_length <= first or end + plan.recovery_time + spacing <= time
     }
 }
 
@@ -93,7 +105,8 @@ pub fn Inspector.new(plan: Plan) -> Inspector {
     plan,
     baseline: Baseline.new(plan.baseline_readings),
     counts: Spectrum.empty(plan),
-    last_pulse: -plan.min_spacing(),
+    earlier: Pulse { time: -2 * plan.min_spacing() },
+    latest: Pulse { time: -plan.min_spacing() },
     watch_from,
     settled_at: watch_from + plan.recovery_time,
     history: proof_only(
@@ -136,25 +149,21 @@ pub fn Inspector.scan(edit self, filters: Filters) {
 }
 
 // Until this time, the latest pulse explains a raised filter. After it, only another step can.
-fn Inspector.next_pulse_from(self) -> Int { @last_pulse + @plan.pulse_width() }
+fn Inspector.next_pulse_from(self) -> Int { @latest.time + @plan.pulse_width() }
 
 // Takes note of a pulse that's detected on the sample `now`.
 fn Inspector.note_pulse(edit self) {
-  proved require @last_pulse < @now < max_count
+  proved require @next_pulse_from() <= @now < max_count
 
-  @reject_waiting(:pile_up)
+  is_piled_up = @now - @latest.time < @plan.min_spacing()
+  if is_piled_up { @latest.reject(:pile_up, edit @counts) }
   @counts.detected += 1
+  @earlier = @latest
+  @latest = Pulse { time: @now, is_waiting: true }
 
   // An upset is blamed first, since the ringing after a reset would otherwise pass for pile-up.
-  if @now - @settled_at < @plan.min_spacing() {
-    @counts.rejected.add(@upset)
-  } else if @now - @last_pulse < @plan.min_spacing() {
-    @counts.rejected.add(:pile_up)
-  } else {
-    @is_waiting = true
-  }
-
-  @last_pulse = @now
+  if @now - @settled_at < @plan.min_spacing() { @latest.reject(@upset, edit @counts) }
+  if is_piled_up { @latest.reject(:pile_up, edit @counts) }
   @history = proof_only(History { ..@history, pulses: @history.pulses + [@now] })
 }
 
@@ -169,7 +178,15 @@ fn Inspector.note_upset(edit self, upset: Reason, length: Size) {
 }
 
 fn Inspector.reject_waiting(edit self, reason: Reason) {
-  if @is_waiting { @counts.rejected.add(reason) }
+  @earlier.reject(reason, edit @counts)
+  @latest.reject(reason, edit @counts)
+}
+
+// Counts the pulse under this reason, unless it has been counted already.
+fn Pulse.reject(edit self, reason: Reason, edit counts: Spectrum) {
+  proved require counts.rejected.total() + Int(@is_waiting) <= max_count
+
+  if @is_waiting { counts.rejected.add(reason) }
   @is_waiting = false
 }
 
@@ -178,14 +195,41 @@ fn Inspector.advance(edit self, until: Count, filters: Filters, block_start: Cou
   proved require block_start <= @now <= until <= block_start + filters.block_size
   claim @now == until and @counts.samples == old @counts.samples + until - old @now
 
+  // What's due before the handover arrived too long before the latest pulse to pile up with it. At
+  // high rates there's seldom room for anything there, and it's faster to see that first.
+  handover = @latest.time + @plan.fast_length
+  has_room = @earlier.is_waiting or @latest.time - @earlier.time >= 2 * @plan.min_spacing()
+  if @now < handover and has_room {
+    @account(:earlier, min(handover, until), filters, block_start)
+  }
+
+  @account(:latest, until, filters, block_start)
+}
+
+// Measures one of the last two pulses if it's due before `until`, and counts the time after it.
+inline fn Inspector.account(
+  edit self,
+  which: Which,
+  until: Count,
+  filters: Filters,
+  block_start: Count,
+) {
+  proved require block_start <= @now <= until <= block_start + filters.block_size
+  proved require if which is :earlier {
+    until <= @latest.time + @plan.fast_length
+  } else {
+    @now == until or not @earlier.is_waiting
+  }
+
   spacing = @plan.min_spacing()
-  due = @last_pulse + spacing - 1
-  if @is_waiting and due < until {
-    @is_waiting = false
+  edit pulse = if which is :earlier { @earlier } else { @latest }
+  due = pulse.time + @plan.wait_time() - 1
+  if pulse.is_waiting and due < until {
+    pulse.is_waiting = false
     if @baseline.level() is some(level) {
       spec binned_before = @counts.bins.sum()
       @counts.add_measured(@plan, filters.slow(due - block_start), level)
-      spec added = if @counts.bins.sum() > binned_before { [@last_pulse] } else { [] }
+      spec added = if @counts.bins.sum() > binned_before { [pulse.time] } else { [] }
       @history = proof_only(History { ..@history, binned: @history.binned + added })
     } else {
       @counts.rejected.add(:warm_up)
@@ -193,7 +237,7 @@ fn Inspector.advance(edit self, until: Count, filters: Filters, block_start: Cou
   }
 
   // On a clear sample, the slow filter reads just what it would for a pulse with no height.
-  clear_from = max(@now, max(@last_pulse, @settled_at) + 2 * spacing - 1)
+  clear_from = max(@now, max(pulse.time, @settled_at) + spacing + @plan.wait_time() - 1)
   var usable_from = clear_from
   if clear_from < until {
     // Readings are taken at fixed times, so those just after a pulse get no more than their share.
@@ -221,11 +265,10 @@ pub fn Inspector.end_stream(edit self) {
 
 // Returns the counts and starts new ones. A pulse that's still waiting moves to the new ones.
 pub fn Inspector.drain(edit self) -> Spectrum {
+  waiting = @waiting()
   var drained = replace(edit @counts, Spectrum.empty(@plan))
-  if @is_waiting {
-    drained.detected -= 1
-    @counts.detected = 1
-  }
+  drained.detected -= waiting
+  @counts.detected = waiting
 
   @history = proof_only(
     History {

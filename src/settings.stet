@@ -133,3 +133,8 @@ pub fn Plan.slow_gap(self) -> Int { @detection_lag() + @rise_time - 1 }
 // Pulses that are detected fewer than this many samples apart are too close to measure, since each
 // may be in the other's slow filter.
 pub fn Plan.min_spacing(self) -> Int { @slow_length + @slow_gap() }
+
+// How long a pulse waits to be measured, counting the sample on which it's detected. A slow reset
+// may not be detected until it fills the fast filter, which takes longer than finding a step does.
+// So the wait lasts until the fast filter has moved past all that the slow one reads.
+pub fn Plan.wait_time(self) -> Int { @min_spacing() + @fast_length }

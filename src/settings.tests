@@ -4,6 +4,7 @@ test "the timing follows from the lengths" {
   plan = Plan.new(small)
   expect plan.fast_span() == 6 and plan.pulse_width() == 7
   expect plan.detection_lag() == 3 and plan.slow_gap() == 5 and plan.min_spacing() == 13
+  expect plan.wait_time() == 15
 }
 
 // Otherwise two steps that the fast filter sees as one long pulse could be measured.

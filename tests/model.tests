@@ -17,6 +17,9 @@ fn Model.spacing(self) -> Int {
   @settings.slow_length + @settings.fast_length + 2 * @settings.rise_time - 3
 }
 
+// A pulse is watched for this long, so that the fast filter has moved past what measures it.
+fn Model.wait(self) -> Int { @spacing() + @settings.fast_length }
+
 fn Model.sum(self, from: Int, size: Int) -> Int { @points[from..from + size].sum(p => p.voltage) }
 
 // The slow filter, on each side of every sample on which a step detected at `time` may have risen.
@@ -57,10 +60,10 @@ fn Model.obstacle(self, time: Int) -> Reason? {
   if @points[time].is_unsettled_by is some(cause) { return cause }
   if @points[..time].last_items(@spacing() - 1).any(point => point.is_pulse) { return :pile_up }
 
-  for later in time + 1..time + @spacing() {
+  for later in time + 1..time + @wait() {
     if later == @points.size or @points[later].stream != @points[time].stream { return :cut_off }
     if @points[later].upset is some(upset) { return upset }
-    if @points[later].is_pulse { return :pile_up }
+    if @points[later].is_pulse and later < time + @spacing() { return :pile_up }
   }
 
   none
@@ -72,7 +75,7 @@ fn Model.spectrum(self) -> Spectrum {
   var out = Spectrum { bins: List.filled(s.bin_count, 0), ev_per_bin: s.ev_per_bin }
   var reasons = List<Reason>(), readings = 0, total = 0
 
-  for time in 1 - @spacing()..@points.size {
+  for time in 1 - @wait()..@points.size {
     is_real = time >= 0 and @points[time].is_pulse
     is_ready = readings >= s.baseline_readings
     baseline = total.floor_div(s.baseline_readings)
@@ -82,7 +85,7 @@ fn Model.spectrum(self) -> Spectrum {
       if is_real { reasons.push(reason) }
     } else if not is_real {
       out.usable_samples += Int(is_ready)
-      if (time + @spacing() - 1) % @spacing() == 0 {
+      if (time + @wait() - 1) % @spacing() == 0 {
         total += @reading(time) - if is_ready { baseline } else { 0 }
         readings += 1
       }
