@@ -215,6 +215,27 @@ test "the counter agrees with the model on samples that no detector would give" 
   _ = compare(shortest, streams, edit rng)
 }
 
+// Holds each sample of a recording for `factor` samples, with fresh noise.
+fn stretched(samples: [i16], factor: Int, edit rng: random.Rng) -> List<i16> {
+  List.filled_by(samples.size * factor, at => i16(samples[at / factor] + rng.between(-3, 3)))
+}
+
+test "the counter agrees with the model when its filters are longer than a group or a block" {
+  set_time_limit(120s)
+  (rise_time, fast_length, slow_length) =
+    each((9, 33, 65), (70, 130, 300), (3, 2, 2100), (40, 1100, 1101))
+  settings = Settings { ..narrow, rise_time, fast_length, slow_length, recovery_time: 70 }
+  factor = (slow_length + fast_length + 2 * rise_time) / 16
+
+  var rng = random.new(3), streams = List<List<i16>>()
+  for size in [1500, 3, 100] {
+    streams.push(stretched(recording(size, :rising, edit rng), factor, edit rng))
+  }
+
+  spectrum = compare(settings, streams, edit rng)
+  expect spectrum.bins.sum() > 0 and spectrum.rejected.pile_up > 0 and spectrum.rejected.reset > 0
+}
+
 test "the counter agrees with the model on a long recording that meets every outcome" {
   var rng = random.new(7), streams = List<List<i16>>()
   streams.push(recording(30_000, :rising, edit rng))
