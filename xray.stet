@@ -10,6 +10,8 @@ import ./src/spectrum { Spectrum, max_count }
 
 // Counts the X-rays in one detector's stream. Use it from one thread at a time.
 pub type Counter { filters: Filters, inspector: Inspector }
+  claim @filters.plan == @inspector.plan
+  claim every method { @inspector.plan == old @inspector.plan }
 
 // What has been counted since the last drain.
 spec fn Counter.undrained(self) -> Spectrum { @inspector.counts }
@@ -20,13 +22,9 @@ export fn Counter.new(settings: Settings) -> Counter fails BadSetting {
     result.undrained().samples == 0 and result.undrained().detected == 0
   }
 
-  // What counts as too close is set by the caller's own numbers.
-  claim if succeeds {
-    result.inspector.plan.rise_time == settings.rise_time
-      and result.inspector.plan.fast_length == settings.fast_length
-      and result.inspector.plan.slow_length == settings.slow_length
-      and result.inspector.plan.recovery_time == settings.recovery_time
-  }
+  // Just the valid settings are accepted, and those are the ones in use.
+  claim succeeds == settings.is_valid()
+  claim if succeeds { result.inspector.plan.settings() == settings }
 
   plan = Plan.new(settings)
   Counter { filters: Filters.new(plan), inspector: Inspector.new(plan) }

@@ -19,7 +19,7 @@ pub data Mark { is_raised: Bool, is_reset: Bool, is_clipped: Bool }
 data Marks { raised: u64 = 0, reset: u64 = 0, clipped: u64 = 0 }
 
 pub type Filters {
-  plan: Plan,
+  pub readonly plan: Plan,
 
   // The running sum after each sample, negated if steps fall. It wraps, which does no harm, since
   // only the differences across a filter's length are used, and those fit in 32 bits.

@@ -88,7 +88,43 @@ pub data Plan {
   bin_count: BinCount,
 } where fast_length < slow_length
 
+// Every setting is in the range that its comment gives.
+pub spec fn Settings.is_valid(self) -> Bool {
+  1 <= @rise_time <= 16_384
+    and 1 <= @fast_length < @slow_length <= 16_384
+    and 1 <= @pulse_threshold <= 65_535
+    and 1 <= @reset_threshold <= 65_535
+    and 0 <= @recovery_time <= 1 << 32
+    and @clip_low + 1 < @clip_high
+    and 1 <= @baseline_readings <= 65_536
+    and 1 <= @micro_ev_per_count <= 1_000_000_000
+    and 1 <= @ev_per_bin <= 1_000_000
+    and 1 <= @bin_count <= 1 << 20
+}
+
+// The settings that a plan holds. One that's added to Settings has to be added here too.
+pub spec fn Plan.settings(self) -> Settings {
+  Settings {
+    polarity: @polarity,
+    rise_time: @rise_time,
+    fast_length: @fast_length,
+    slow_length: @slow_length,
+    pulse_threshold: @pulse_threshold,
+    reset_threshold: @reset_threshold,
+    recovery_time: @recovery_time,
+    clip_low: @clip_low,
+    clip_high: @clip_high,
+    baseline_readings: @baseline_readings,
+    micro_ev_per_count: @micro_ev_per_count,
+    ev_per_bin: @ev_per_bin,
+    bin_count: @bin_count,
+  }
+}
+
 pub fn Plan.new(settings: Settings) -> Plan fails BadSetting {
+  claim succeeds == settings.is_valid()
+  claim if succeeds { result.settings() == settings }
+
   rise_time = Length.of(settings.rise_time) else fail :rise_time
   fast_length = Length.of(settings.fast_length) else fail :fast_length
   slow_length = Length.of(settings.slow_length) else fail :slow_length
