@@ -64,6 +64,7 @@ One core of a recent Xeon counts 500 to 1,000 million samples a second, at up to
 
 ## What it can't see
 - Two X-rays that begin fewer than `2 * (fast_length + rise_time) - 3` samples apart (15 above) may be detected as one, with up to the sum of their energies.
+- When the ramp's slope changes, energies are off until the baseline has caught up, even across the end of a stream. The error starts at the change in slope times the minimum spacing, and at least halves with every `baseline_readings` readings, which come one to each minimum spacing of usable time. With the settings above, a change of 1 count a sample starts at 255 eV, is under 10 eV after 52,000 usable samples, and is gone after 110,000. A new counter starts a new baseline.
 - An X-ray that sets off a reset is rejected, and a large one is likelier to. So a line reads low by its step's share of the ramp, which is 2% for iron in the demo. That's the same at every count rate.
 
 ## What's proved

@@ -214,6 +214,17 @@ test "the end of a stream cuts off a pulse that's still being measured" {
   expect spectrum.rejected == Rejected { cut_off: if size < 115 { 1 } else { 0 } }
 }
 
+// The old ramp added 51 counts to each step, and the baseline has a reading every 51 samples. After
+// n samples, 51 * e^(-n / (256 * 51)) counts are still taken off, and a bin is 2 counts wide.
+test "the baseline catches up with a new slope at README.md's pace" {
+  (at, bin) = each((500, 475), (13_056, 490), (26_112, 496), (52_224, 499), (110_000, 500))
+  var counter = Counter.new(typical)
+  counter.push(staircase(30_000, [], slope: 1))
+  counter.end_stream()
+  counter.push(staircase(at + 100, [(at, 1000)]))
+  expect energies(counter.drain()) == [bin]
+}
+
 test "a jump between two streams is neither a pulse nor a reset, and the baseline is kept" {
   var counter = Counter.new(small)
   counter.push(staircase(100, [], slope: 4))

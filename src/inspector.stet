@@ -64,6 +64,7 @@ pub type Inspector {
   claim every i in 1..@history.binned.size { @history.binned[i - 1] < @history.binned[i] }
   // **None of those is near another pulse, a reset or a clipped sample,** on either side.
   claim every time in @history.binned { is_alone(time, @history, @plan) }
+  claim @counts.bins.size == @plan.bin_count and @counts.ev_per_bin == @plan.ev_per_bin
   claim every method { @plan == old @plan }
   // The rest is why that stays true.
   claim may_wait(@earlier, @now, @history, @plan) and may_wait(@latest, @now, @history, @plan)

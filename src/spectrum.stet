@@ -59,8 +59,48 @@ pub spec fn Rejected.total(self) -> Int {
 // How many pulses have entered a bin or a rejection count.
 pub spec fn Spectrum.entered(self) -> Int { @bins.sum() + @rejected.total() }
 
+// Where a pulse is counted.
+pub spec type Fate = binned(Int) | rejected(Reason)
+
+pub spec fn Rejected.count(self, reason: Reason) -> Int {
+  match reason {
+    :pile_up => @pile_up
+    :reset => @reset
+    :clipped => @clipped
+    :warm_up => @warm_up
+    :cut_off => @cut_off
+    :below_range => @below_range
+    :above_range => @above_range
+  }
+}
+
+pub spec fn Spectrum.count(self, fate: Fate) -> Int {
+  match fate {
+    :binned(bin) => if 0 <= bin < @bins.size { Int(@bins[bin]) } else { 0 }
+    :rejected(reason) => @rejected.count(reason)
+  }
+}
+
+// Where a pulse belongs if it adds `excess` to the slow filter's reading.
+pub spec fn fate_of(plan: Plan, excess: Int) -> Fate {
+  bin = (excess * plan.micro_ev_per_count).floor_div(plan.slow_length * 1_000_000 * plan.ev_per_bin)
+  if bin < 0 { return :rejected(:below_range) }
+  if bin < plan.bin_count { :binned(bin) } else { :rejected(:above_range) }
+}
+
+// **A step is counted in the bin whose range holds its energy,** and rejected only if there's none.
+pub proof fn bin_holds_the_energy(plan: Plan, height: Int) {
+  spec (micro_ev, width) = (height * plan.micro_ev_per_count, plan.ev_per_bin * 1_000_000)
+  claim match fate_of(plan, height * plan.slow_length) {
+    :binned(bin) => 0 <= bin < plan.bin_count and bin * width <= micro_ev < (bin + 1) * width
+    :rejected(:below_range) => micro_ev < 0
+    :rejected(:above_range) => micro_ev >= plan.bin_count * width
+    :rejected(_) => false
+  }
+}
+
 pub fn Spectrum.empty(plan: Plan) -> Spectrum {
-  claim result.bins.sum() == 0
+  claim result.bins.sum() == 0 and every fate: Fate { result.count(fate) == 0 }
 
   Spectrum { bins: List.filled(plan.bin_count, 0), ev_per_bin: plan.ev_per_bin }
 }
@@ -68,6 +108,7 @@ pub fn Spectrum.empty(plan: Plan) -> Spectrum {
 pub fn Rejected.add(edit self, reason: Reason) {
   proved require @total() < max_count
   claim @total() == old @total() + 1
+  claim every other: Reason { @count(other) == old @count(other) + Int(other == reason) }
 
   match reason {
     :pile_up => @pile_up += 1
@@ -82,9 +123,12 @@ pub fn Rejected.add(edit self, reason: Reason) {
 
 // Counts a pulse, given what the slow filter read for it and what it reads for no pulse.
 pub fn Spectrum.add_measured(edit self, plan: Plan, reading: i32, baseline: i32) {
-  proved require @entered() < max_count
+  proved require @entered() < max_count, @bins.size == plan.bin_count
   claim @entered() == old @entered() + 1
   claim old @bins.sum() <= @bins.sum() <= old @bins.sum() + 1
+  claim every fate: Fate {
+    @count(fate) == old @count(fate) + Int(fate == fate_of(plan, reading - baseline))
+  }
 
   // The energy stays a fraction until it's binned, so it's rounded only once.
   scaled_energy = (Int(reading) - baseline) * plan.micro_ev_per_count
