@@ -4,14 +4,39 @@
 must not panic
 
 import ./src/filters { Filters, max_block }
-import ./src/inspector { Inspector }
+import ./src/inspector { Inspector, Tally }
+import ./src/proofs/growth
+import ./src/proofs/replay { replay }
+import ./src/recording { Recording }
 import ./src/settings { BadSetting, Plan, Settings }
-import ./src/spectrum { Spectrum, max_count }
+import ./src/spectrum { Fate, Spectrum, max_count }
 
 // Counts the X-rays in one detector's stream. Use it from one thread at a time.
-pub type Counter { filters: Filters, inspector: Inspector }
+pub type Counter {
+  filters: Filters,
+  inspector: Inspector,
+  ends: ProofOnly<List<Int>> = proof_only([]),
+}
+  // **Its state depends on nothing but its recording.**
+  claim @inspector.state() == replay(@recording(), @inspector.now)
+  claim @inspector.now == @filters.wave.samples.size
+    and every end in @ends { end <= @inspector.now }
   claim @filters.plan == @inspector.plan
   claim every method { @inspector.plan == old @inspector.plan }
+
+// All that it has been given.
+pub spec fn Counter.recording(self) -> Recording { Recording { wave: @filters.wave, ends: @ends } }
+
+// All that it has counted, and the part of that which drains have returned. proved.stet says what
+// is true of it.
+pub spec fn Counter.tally(self) -> Tally {
+  Tally { entries: @inspector.state().entries, usable: @inspector.state().usable }
+}
+
+spec fn Counter.drained(self) -> Tally { @inspector.drained }
+
+// When each pulse that's still being measured was detected.
+pub spec fn Counter.waiting(self) -> List<Int> { @inspector.state().waiting() }
 
 // What has been counted since the last drain.
 spec fn Counter.undrained(self) -> Spectrum { @inspector.counts }
@@ -26,6 +51,12 @@ export fn Counter.new(settings: Settings) -> Counter fails BadSetting {
   claim succeeds == settings.is_valid()
   claim if succeeds { result.inspector.plan.settings() == settings }
 
+  claim if succeeds {
+    result.recording().wave.samples == []
+      and result.recording().ends == []
+      and result.drained() == Tally {}
+  }
+
   plan = Plan.new(settings)
   Counter { filters: Filters.new(plan), inspector: Inspector.new(plan) }
 }
@@ -34,11 +65,16 @@ export fn Counter.new(settings: Settings) -> Counter fails BadSetting {
 export fn Counter.push(edit self, samples: [i16]) {
   require samples.size <= max_count - @inspector.now, "a counter takes at most 2^62 samples"
   claim @undrained().samples == old @undrained().samples + samples.size
+  claim @recording() == (old self).recording().followed_by(samples) and @drained() == old @drained()
   claim never allocates
   claim terminates
 
   for first in 0..samples.size by max_block {
-    @filters.load(samples[first..min(first + max_block, samples.size)])
+    invariant @recording() == (old self).recording().followed_by(samples[..first])
+
+    block = samples[first..min(first + max_block, samples.size)]
+    proof growth.replay_of_more(@recording(), block, @inspector.now + block.size)
+    @filters.load(block)
     @inspector.scan(@filters)
   }
 }
@@ -50,7 +86,10 @@ export fn Counter.end_stream(edit self) {
   claim @undrained().samples == old @undrained().samples
   claim @undrained().detected == old @undrained().detected
   claim @inspector.waiting() == 0
+  claim @recording() == (old self).recording().ended() and @drained() == old @drained()
 
+  proof growth.replay_of_end(@recording(), @inspector.now)
+  @ends = proof_only(@ends + [@inspector.now])
   @inspector.end_stream()
 }
 
@@ -67,6 +106,17 @@ export fn Counter.drain(edit self) -> Spectrum {
   claim @undrained().detected == (old @inspector).waiting()
   claim result.bins == old @undrained().bins and result.rejected == old @undrained().rejected
   claim result.usable_samples == old @undrained().usable_samples
+
+  // It returns just the part of the tally that earlier drains haven't, and changes none of it.
+  spec fresh = (old self).tally().entries[(old self).drained().entries.size..]
+  claim every fate: Fate {
+    result.count(fate) == fresh.count(entry => entry.fate == fate)
+  }
+
+  claim result.usable_samples == @tally().usable - (old self).drained().usable
+  claim @drained() == @tally() and @tally() == old @tally() and @recording() == old @recording()
+  claim result.bins.size == @inspector.plan.bin_count
+    and result.ev_per_bin == @inspector.plan.ev_per_bin
 
   @inspector.drain()
 }

@@ -196,7 +196,7 @@ inline fn run_fast_filter(sums: [i32], plan: Plan) -> (u64, u64) {
 // Returns the first sample at or after `from` that is reset or clipped, or that is raised and isn't
 // before `raised_from`.
 pub fn Filters.next_marked(self, from: Size, raised_from: Size) -> Size? {
-  claim if result is some(at) { from <= at < @block_size }
+  claim if result is some(at) { from <= at < @block_size and @is_wanted(at, raised_from) }
   claim every at in from..(result else @block_size) { not @is_wanted(at, raised_from) }
 
   for group in from / group_size..@block_size.ceil_div(group_size) {

@@ -6,22 +6,14 @@
 
 import ./baseline { Baseline }
 import ./filters { Filters, max_block }
+import ./proofs/replay { Slot, State }
+import ./proofs/skips
+import ./recording { Entry }
 import ./settings { Plan }
-import ./spectrum { Count, Reason, Spectrum, max_count }
+import ./spectrum { Count, Fate, Reason, Spectrum, fate_of, max_count }
 
-// What has happened since the inspector was made. Only the proofs use it, so it's never stored.
-spec data History {
-  // When each pulse was detected, and which of those entered the histogram.
-  pulses: List<Int>,
-  binned: List<Int>,
-
-  // Each run of samples that was reset or clipped, from its first sample to just past its last.
-  upsets: List<(Int, Int)>,
-
-  // How many pulses earlier drains have returned, and how many of those were in a bin.
-  drained_pulses: Int,
-  drained_binned: Int,
-}
+// Some pulses that have been counted, and the usable time that went with them.
+pub spec data Tally { entries: List<Entry> = [], usable: Int = 0 }
 
 // A number of samples since the inspector was made, with room for a recovery on either side.
 type Time = Int where -(1 << 33) <= it <= max_count + (1 << 33)
@@ -51,53 +43,50 @@ pub type Inspector {
   // reset, a clipped sample or the start of a stream.
   settled_at: Time,
   upset: Reason = :warm_up,
-  history: ProofOnly<History>,
+
+  // The pulses in `counts`, and all that earlier drains have returned. Only the proofs use these,
+  // so they're never stored.
+  pub readonly entries: ProofOnly<List<Entry>> = proof_only([]),
+  pub readonly drained: ProofOnly<Tally> = proof_only(Tally {}),
 }
   // **Every pulse is counted once,** unless it's waiting.
   claim @counts.detected == @counts.entered() + Int(@earlier.is_waiting) + Int(@latest.is_waiting)
-  claim @history.pulses.size == @history.drained_pulses + @counts.detected
+  claim every fate: Fate {
+    @counts.count(fate) == @entries.count(entry => entry.fate == fate)
+  }
   // **Every sample is counted once.**
   claim @counts.samples == @counts.usable_samples + @counts.unusable_samples
-  // **Each count in the histogram is a different detected pulse.**
-  claim @history.binned.size == @history.drained_binned + @counts.bins.sum()
-  claim every time in @history.binned { @history.pulses.has(time) }
-  claim every i in 1..@history.binned.size { @history.binned[i - 1] < @history.binned[i] }
-  // **None of those is near another pulse, a reset or a clipped sample,** on either side.
-  claim every time in @history.binned { is_alone(time, @history, @plan) }
   claim @counts.bins.size == @plan.bin_count and @counts.ev_per_bin == @plan.ev_per_bin
   claim every method { @plan == old @plan }
-  // The rest is why that stays true.
-  claim may_wait(@earlier, @now, @history, @plan) and may_wait(@latest, @now, @history, @plan)
-  claim if @earlier.is_waiting { @earlier.time + @plan.min_spacing() <= @latest.time }
-  claim @latest.time <= @now and every time in @history.pulses { time <= @latest.time }
-  claim every time in @history.binned { time + @plan.wait_time() <= @now }
+  // No pulse waits past its time, or is still the earlier one when a third comes.
+  claim if @earlier.is_waiting {
+    0 <= @earlier.time <= @latest.time - @plan.min_spacing()
+      and @now < @earlier.time + @plan.wait_time()
+  }
+  claim if @latest.is_waiting {
+    0 <= @latest.time and @now < @latest.time + @plan.wait_time()
+  }
+  claim @latest.time <= @now
   claim @watch_from < @now + @plan.fast_span()
-  claim every (_, end) in @history.upsets { end + @plan.recovery_time <= @settled_at }
   // No count can overflow before the time does.
   claim @counts.samples <= @now and @counts.detected <= max(@latest.time + 1, 0)
 
 // How many pulses are waiting to be measured.
 pub fn Inspector.waiting(self) -> Int { Int(@earlier.is_waiting) + Int(@latest.is_waiting) }
 
-spec fn may_wait(pulse: Pulse, now: Int, history: History, plan: Plan) -> Bool {
-  if pulse.is_waiting {
-    0 <= pulse.time
-      and now < pulse.time + plan.wait_time()
-      and history.pulses.has(pulse.time)
-      and is_alone(pulse.time, history, plan)
-  } else {
-    true
+// The same state, as the inspector that takes one sample at a time would keep it.
+pub spec fn Inspector.state(self) -> State {
+  State {
+    now: @now,
+    earlier: Slot { time: @earlier.time, is_waiting: @earlier.is_waiting },
+    latest: Slot { time: @latest.time, is_waiting: @latest.is_waiting },
+    watch_from: @watch_from,
+    settled_at: @settled_at,
+    upset: @upset,
+    mean: @baseline.mean(),
+    entries: @drained.entries + @entries,
+    usable: @drained.usable + @counts.usable_samples,
   }
-}
-
-// The spacing is spelled out as README.md gives it, so that a slip in `min_spacing` breaks the
-// proof.
-spec fn is_alone(time: Int, history: History, plan: Plan) -> Bool {
-  spacing = plan.slow_length + plan.fast_length + 2 * plan.rise_time - 3
-  (every other in history.pulses { other == time or (other - time).abs() >= spacing })
-    and every (first, end) in history.upsets {
-      time + spacing + plan.fast_length <= first or end + plan.recovery_time + spacing <= time
-    }
 }
 
 pub fn Inspector.new(plan: Plan) -> Inspector {
@@ -110,42 +99,60 @@ pub fn Inspector.new(plan: Plan) -> Inspector {
     latest: Pulse { time: -plan.min_spacing() },
     watch_from,
     settled_at: watch_from + plan.recovery_time,
-    history: proof_only(
-      History { pulses: [], binned: [], upsets: [], drained_pulses: 0, drained_binned: 0 }
-    ),
   }
 }
 
 // Goes through the block that the filters have just loaded.
 pub fn Inspector.scan(edit self, filters: Filters) {
   require @now + filters.block_size <= max_count
+  proved require filters.plan == @plan and filters.block_start() == @now
   claim @now == old @now + filters.block_size
+  claim @state() == (old self).state().run(filters.wave, @now)
   claim @counts.samples == old @counts.samples + filters.block_size
 
   block_start = @now
   var from = max(@watch_from - block_start, 0)
+  spec (wave, first, end) = (filters.wave, @state(), block_start + filters.block_size)
+  proof skips.unmarked(wave, first, first, block_start, min(block_start + from, end))
   while filters.next_marked(from, max(@next_pulse_from() - block_start, 0)) is some(at) {
     decreases max_block - from
     invariant block_start <= @now <= block_start + min(from, filters.block_size)
+    invariant block_start + from >= @watch_from
+    invariant @state().wait(wave, min(block_start + from, end))
+      == first.run(wave, min(block_start + from, end))
 
     time = block_start + at
+    spec before = @state().wait(wave, time)
+    proof skips.unmarked(wave, first, @state(), block_start + from, time)
     mark = filters.mark(at)
 
     // A digitizer can stay clipped for a long time, so take a run at once if it can hold no pulse.
     length = if mark.is_raised { 1 } else { filters.run_length(at) }
+    upset: Reason = if mark.is_reset { :reset } else { :clipped }
     if mark.is_reset or mark.is_clipped {
       @advance(time, filters, block_start)
-      @note_upset(if mark.is_reset { :reset } else { :clipped }, length)
+      @note_upset(upset, length)
+      prove @state() == before.note_upset(wave, upset, length)
     }
 
+    spec noted = if mark.is_reset or mark.is_clipped { @state() } else { before }
     if mark.is_raised and time >= @next_pulse_from() {
       @advance(time, filters, block_start)
+      prove @state() == noted
       @note_pulse()
+      prove @state() == noted.note_pulse(wave)
     }
 
+    prove if mark.is_raised { @state() == before.note(wave) }
+    prove @state().wait(wave, time + length) == before.run(wave, time + length) by {
+      if not mark.is_raised { skips.upset_run(wave, before, upset, length) }
+    }
+
+    proof skips.runs_add_up(wave, first, time, time + length)
     from = at + length
   }
 
+  proof skips.unmarked(wave, first, @state(), min(block_start + from, end), end)
   @advance(block_start + filters.block_size, filters, block_start)
 }
 
@@ -157,15 +164,17 @@ fn Inspector.note_pulse(edit self) {
   proved require @next_pulse_from() <= @now < max_count
 
   is_piled_up = @now - @latest.time < @plan.min_spacing()
-  if is_piled_up { @latest.reject(:pile_up, edit @counts) }
+  if is_piled_up { @latest.reject(:pile_up, edit @counts, edit @entries) }
   @counts.detected += 1
   @earlier = @latest
   @latest = Pulse { time: @now, is_waiting: true }
 
   // An upset is blamed first, since the ringing after a reset would otherwise pass for pile-up.
-  if @now - @settled_at < @plan.min_spacing() { @latest.reject(@upset, edit @counts) }
-  if is_piled_up { @latest.reject(:pile_up, edit @counts) }
-  @history = proof_only(History { ..@history, pulses: @history.pulses + [@now] })
+  if @now - @settled_at < @plan.min_spacing() {
+    @latest.reject(@upset, edit @counts, edit @entries)
+  }
+
+  if is_piled_up { @latest.reject(:pile_up, edit @counts, edit @entries) }
 }
 
 // Takes note of a reset or of clipping on the `length` samples from `now`.
@@ -175,26 +184,34 @@ fn Inspector.note_upset(edit self, upset: Reason, length: Size) {
   @reject_waiting(upset)
   @settled_at = max(@settled_at, @now + length + @plan.recovery_time)
   @upset = upset
-  @history = proof_only(History { ..@history, upsets: @history.upsets + [(@now, @now + length)] })
 }
 
 fn Inspector.reject_waiting(edit self, reason: Reason) {
-  @earlier.reject(reason, edit @counts)
-  @latest.reject(reason, edit @counts)
+  @earlier.reject(reason, edit @counts, edit @entries)
+  @latest.reject(reason, edit @counts, edit @entries)
 }
 
 // Counts the pulse under this reason, unless it has been counted already.
-fn Pulse.reject(edit self, reason: Reason, edit counts: Spectrum) {
+fn Pulse.reject(
+  edit self,
+  reason: Reason,
+  edit counts: Spectrum,
+  edit entries: ProofOnly<List<Entry>>,
+) {
   proved require counts.rejected.total() + Int(@is_waiting) <= max_count
 
-  if @is_waiting { counts.rejected.add(reason) }
+  if not @is_waiting { return }
+  counts.rejected.add(reason)
+  entries = proof_only(entries + [Entry { time: @time, fate: :rejected(reason) }])
   @is_waiting = false
 }
 
 // Accounts for the samples from `now` up to `until`. Anything on them has already been noted.
 fn Inspector.advance(edit self, until: Count, filters: Filters, block_start: Count) {
   proved require block_start <= @now <= until <= block_start + filters.block_size
+  proved require filters.plan == @plan and filters.block_start() == block_start
   claim @now == until and @counts.samples == old @counts.samples + until - old @now
+  claim @state() == (old self).state().wait(filters.wave, until)
 
   // What's due before the handover arrived too long before the latest pulse to pile up with it. At
   // high rates there's seldom room for anything there, and it's faster to see that first.
@@ -204,6 +221,7 @@ fn Inspector.advance(edit self, until: Count, filters: Filters, block_start: Cou
     @account(:earlier, min(handover, until), filters, block_start)
   }
 
+  proof skips.waits_add_up(filters.wave, (old self).state(), @now, until)
   @account(:latest, until, filters, block_start)
 }
 
@@ -216,43 +234,73 @@ inline fn Inspector.account(
   block_start: Count,
 ) {
   proved require block_start <= @now <= until <= block_start + filters.block_size
-  proved require if which is :earlier {
-    until <= @latest.time + @plan.fast_length
-  } else {
-    @now == until or not @earlier.is_waiting
-  }
+  proved require filters.plan == @plan and filters.block_start() == block_start
+  proved require skips.depends_on_one(filters.wave, @state(), which is :earlier, until)
+  claim @now == until and @counts.samples == old @counts.samples + until - old @now
+  claim @state() == (old self).state().wait(filters.wave, until)
 
-  spacing = @plan.min_spacing()
+  proof skips.wait_at_once(filters.wave, @state(), which is :earlier, until)
   edit pulse = if which is :earlier { @earlier } else { @latest }
   due = pulse.time + @plan.wait_time() - 1
   if pulse.is_waiting and due < until {
-    pulse.is_waiting = false
     if @baseline.level() is some(level) {
-      spec binned_before = @counts.bins.sum()
-      @counts.add_measured(@plan, filters.slow(due - block_start), level)
-      spec added = if @counts.bins.sum() > binned_before { [pulse.time] } else { [] }
-      @history = proof_only(History { ..@history, binned: @history.binned + added })
+      reading = filters.slow(due - block_start)
+      @counts.add_measured(@plan, reading, level)
+      spec fate = fate_of(@plan, reading - level)
+      @entries = proof_only(@entries + [Entry { time: pulse.time, fate }])
+      pulse.is_waiting = false
     } else {
-      @counts.rejected.add(:warm_up)
+      pulse.reject(:warm_up, edit @counts, edit @entries)
     }
   }
 
   // On a clear sample, the slow filter reads just what it would for a pulse with no height.
+  spacing = @plan.min_spacing()
   clear_from = max(@now, max(pulse.time, @settled_at) + spacing + @plan.wait_time() - 1)
-  var usable_from = clear_from
-  if clear_from < until {
-    // Readings are taken at fixed times, so those just after a pulse get no more than their share.
-    for time in clear_from.round_up(spacing)..until by spacing {
-      if @baseline.level() is none { usable_from = time + 1 }
-      @baseline.add(filters.slow(time - block_start))
-    }
+  usable = if clear_from < until {
+    follow_baseline(edit @baseline, clear_from, until, filters, block_start)
+  } else {
+    0
   }
 
-  usable = if @baseline.level() is none { 0 } else { max(until - usable_from, 0) }
   @counts.samples += until - @now
   @counts.usable_samples += usable
   @counts.unusable_samples += until - @now - usable
   @now = until
+}
+
+// Reads the baseline on a stretch of clear samples, and returns how many of them it was known for.
+inline fn follow_baseline(
+  edit baseline: Baseline,
+  from: Count,
+  until: Count,
+  filters: Filters,
+  block_start: Count,
+) -> Int {
+  proved require block_start <= from < until <= block_start + filters.block_size
+  proved require filters.block_start() == block_start
+  claim 0 <= result <= until - from
+  claim skips.Stretch { mean: baseline.mean(), usable: result }
+    == skips.quiet_stretch(filters.wave, (old baseline).mean(), from, until)
+
+  // Readings are taken at fixed times, so those just after a pulse get no more than their share.
+  spacing = filters.plan.min_spacing()
+  var usable_from = from
+  spec first = baseline.mean()
+  proof skips.no_reading(filters.wave, first, from, from, from.round_up(spacing), until)
+  for time in from.round_up(spacing)..until by spacing {
+    invariant time % spacing == 0 and from <= usable_from <= min(time, until)
+    invariant skips.quiet_stretch(filters.wave, first, from, min(time, until)) == skips.Stretch {
+      mean: baseline.mean(),
+      usable: if baseline.mean().is_known() { min(time, until) - usable_from } else { 0 },
+    }
+
+    if baseline.level() is none { usable_from = time + 1 }
+    baseline.add(filters.slow(time - block_start))
+    proof skips.no_reading(filters.wave, first, from, time + 1, time + spacing, until)
+  }
+
+  if baseline.level() is none { 0 } else { until - usable_from }
 }
 
 // The next sample won't follow on from the last one. Its voltage may be anywhere, and it may come
@@ -271,13 +319,9 @@ pub fn Inspector.drain(edit self) -> Spectrum {
   drained.detected -= waiting
   @counts.detected = waiting
 
-  @history = proof_only(
-    History {
-      ..@history,
-      drained_pulses: @history.drained_pulses + drained.detected,
-      drained_binned: @history.drained_binned + drained.bins.sum(),
-    }
+  @drained = proof_only(
+    Tally { entries: @drained.entries + @entries, usable: @drained.usable + drained.usable_samples }
   )
-
+  @entries = proof_only([])
   drained
 }

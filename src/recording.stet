@@ -8,6 +8,14 @@ import ./waveform { Waveform }
 // The samples, and how many of them there were at each end of a stream.
 pub spec data Recording { wave: Waveform, ends: List<Int> }
 
+pub spec fn Recording.followed_by(self, samples: [i16]) -> Recording {
+  Recording { ..self, wave: @wave.followed_by(samples) }
+}
+
+pub spec fn Recording.ended(self) -> Recording {
+  Recording { ..self, ends: @ends + [@wave.samples.size] }
+}
+
 // All that the fast filter looks at is from one stream.
 pub spec fn Recording.is_watched(self, time: Int) -> Bool {
   0 <= @wave.fast_from(time) and every end in @ends { end <= @wave.fast_from(time) or time < end }

@@ -45,14 +45,16 @@ pub spec fn Waveform.is_clipped(self, time: Int) -> Bool {
   0 <= time < @samples.size and not @plan.clip_low < @samples[time] < @plan.clip_high
 }
 
-// A pulse that's detected at `time` is measured on the samples from `slow_from` up to `slow_until`.
-pub spec fn Waveform.slow_from(self, time: Int) -> Int {
-  time + 2 - @plan.fast_length - @plan.rise_time - @plan.slow_length
+// A step that's detected at `time` may have been rising from `rise_from` up to `rise_until`.
+pub spec fn Waveform.rise_from(self, time: Int) -> Int {
+  time + 2 - @plan.fast_length - @plan.rise_time
 }
 
-pub spec fn Waveform.slow_until(self, time: Int) -> Int {
-  time + @plan.rise_time - 1 + @plan.slow_length
-}
+pub spec fn Waveform.rise_until(self, time: Int) -> Int { time + @plan.rise_time - 1 }
+
+// It's measured on each side of that, from `slow_from` up to `slow_until`.
+pub spec fn Waveform.slow_from(self, time: Int) -> Int { @rise_from(time) - @plan.slow_length }
+pub spec fn Waveform.slow_until(self, time: Int) -> Int { @rise_until(time) + @plan.slow_length }
 
 // The slow filter's reading for a pulse that's detected at `time`.
 pub spec fn Waveform.slow(self, time: Int) -> Int {

@@ -1,0 +1,68 @@
+// NOTES.md's rules, for any counter, whatever calls it has been through. They're about its tally,
+// which `Counter.drain` is proved to return, and use the terms of src/recording.stet.
+
+import ./src/proofs/follows { replay_is_right }
+import ./src/recording { Entry }
+import ./xray { Counter }
+
+// Rule 1. The tally has each detected pulse once, but for the last few, which are still waiting.
+pub proof fn each_pulse_is_counted_once(counter: Counter) {
+  spec (recording, size) = (counter.recording(), counter.recording().wave.samples.size)
+  claim counter.tally().entries.map(entry => entry.time) + counter.waiting()
+    == recording.pulses(size)
+  claim every time in counter.waiting() { size <= time + recording.wave.delay() }
+
+  replay_is_right(recording, size)
+}
+
+// A pulse is measured if it can be, and otherwise rejected. Time is usable by the same test, which
+// is what rule 6 rests on.
+pub proof fn pulses_and_time_are_judged_alike(counter: Counter) {
+  spec (recording, size) = (counter.recording(), counter.recording().wave.samples.size)
+  claim every entry in counter.tally().entries { recording.is_right(entry) }
+  claim counter.tally().usable == recording.usable_samples(size)
+
+  replay_is_right(recording, size)
+}
+
+// Rule 2.
+pub proof fn close_pulses_are_rejected(counter: Counter, entry: Entry, other: Int) {
+  spec (recording, plan) = (counter.recording(), counter.recording().wave.plan)
+
+  require counter.tally().entries.has(entry), recording.is_pulse(other)
+  require 0
+    < (other - entry.time).abs()
+    < plan.slow_length + plan.fast_length + 2 * plan.rise_time - 3
+
+  claim entry.fate is :rejected(_)
+
+  pulses_and_time_are_judged_alike(counter)
+}
+
+// Rule 4, and the harm behind rule 2. Nothing that happens at any `time` reaches the samples on
+// which a binned pulse was measured.
+pub proof fn binned_pulses_are_unspoiled(counter: Counter, entry: Entry, time: Int) {
+  spec (recording, wave) = (counter.recording(), counter.recording().wave)
+  spec (from, until) = (wave.slow_from(entry.time), wave.slow_until(entry.time))
+  spec recovered = time + 1 + wave.plan.recovery_time
+
+  require counter.tally().entries.has(entry), entry.fate is :binned(_)
+
+  // A reset may have begun on any sample that the fast filter was looking at.
+  claim if wave.is_reset(time) { recovered <= from or until <= wave.fast_from(time) }
+  claim if wave.is_clipped(time) { recovered <= from or until <= time }
+  claim if time == 0 or recording.ends.has(time) { recovered <= from or until <= time }
+  claim if recording.is_pulse(time) and time != entry.time {
+    wave.rise_until(time) <= from or until <= wave.rise_from(time)
+  }
+
+  pulses_and_time_are_judged_alike(counter)
+  prove recording.is_clear(entry.time)
+  prove if time == 0 or recording.ends.has(time) { not recording.is_calm(time) }
+}
+
+// Rule 7. A push only adds its samples to the recording, and a drain leaves it alone.
+pub proof fn pushes_and_drains_make_no_difference(a: Counter, b: Counter) {
+  require a.recording() == b.recording()
+  claim a.tally() == b.tally() and a.waiting() == b.waiting()
+}
