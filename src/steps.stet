@@ -1,0 +1,220 @@
+// What the filters make of a real ramp and a real step. This shows that the sums and the timing in
+// waveform.stet and recording.stet are the right ones, and not just the ones that the code has.
+
+import ./baseline { steady_readings_give_their_level }
+import ./recording { Recording }
+import ./spectrum { fate_of }
+import ./waveform { Waveform }
+
+// The voltage rises by `slope` with each sample, from `from` up to `until`, at whatever level.
+pub spec fn is_ramp(wave: Waveform, slope: Int, from: Int, until: Int) -> Bool {
+  every time in from..until {
+    wave.voltage(time) == wave.voltage(from) + slope * (time - from)
+  }
+}
+
+// A step of any shape that begins on the sample `start`, and has settled `rise_time - 1` later.
+pub spec data Step { start: Int, height: Int, slope: Int }
+
+// The step is in the waveform, and there's nothing else but its ramp from `from` up to `until`.
+pub spec fn Step.is_alone(self, wave: Waveform, from: Int, until: Int) -> Bool {
+  (rise_time, settled) = (wave.plan.rise_time, @start + wave.plan.rise_time - 1)
+  is_ramp(wave, @slope, from, @start)
+    and is_ramp(wave, @slope, settled, until)
+    and wave.voltage(settled) == wave.voltage(@start - 1) + @slope * rise_time + @height
+}
+
+// When the fast filter has the whole of a step that begins on `start`.
+pub spec fn peak_time(wave: Waveform, start: Int) -> Int {
+  start + wave.plan.fast_length + wave.plan.rise_time - 2
+}
+
+// What the fast filter makes of a ramp, as the height of a step.
+pub spec fn ramp_height(wave: Waveform, slope: Int) -> Int {
+  slope * (wave.plan.fast_length + wave.plan.rise_time - 1)
+}
+
+// The step reaches the threshold, and the fast filter sees nothing else as it peaks.
+pub spec fn Step.is_visible(self, recording: Recording) -> Bool {
+  (wave, peak) = (recording.wave, peak_time(recording.wave, @start))
+  recording.is_watched(peak)
+    and @is_alone(wave, wave.fast_from(peak), peak + 1)
+    and @height + ramp_height(wave, @slope) >= wave.plan.pulse_threshold
+}
+
+// **A lone step is detected** between its start and its peak, if the ramp alone is too gentle to
+// be.
+pub proof fn lone_step_is_detected(recording: Recording, step: Step) {
+  spec (wave, peak) = (recording.wave, peak_time(recording.wave, step.start))
+
+  require step.is_visible(recording), ramp_height(wave, step.slope) < wave.plan.pulse_threshold
+  require is_ramp(wave, step.slope, wave.fast_from(peak - wave.pulse_width() + 1), step.start)
+
+  claim any time in step.start..=peak { recording.is_pulse(time) }
+
+  step_is_detected(recording, step)
+  prove every time in peak - wave.pulse_width() + 1..step.start { not wave.is_raised(time) } by {
+    from = wave.fast_from(time)
+    ramp_is_read(
+      wave,
+      step.slope,
+      wave.fast_from(peak - wave.pulse_width() + 1),
+      step.start,
+      from,
+      time + 1,
+      wave.plan.fast_length,
+    )
+  }
+}
+
+// **Two steps that begin at least README.md's bound apart are two pulses.**
+pub proof fn steps_are_told_apart(recording: Recording, first: Step, second: Step) {
+  spec wave = recording.wave
+  spec (first_peak, second_peak) = (peak_time(wave, first.start), peak_time(wave, second.start))
+
+  require first.is_visible(recording), second.is_visible(recording)
+  require second.start - first.start >= 2 * (wave.plan.fast_length + wave.plan.rise_time) - 3
+
+  claim any time in first_peak - wave.pulse_width() + 1..=first_peak { recording.is_pulse(time) }
+  claim any time in first_peak + 1..=second_peak { recording.is_pulse(time) }
+
+  step_is_detected(recording, first)
+  step_is_detected(recording, second)
+}
+
+// Wherever a reading of the baseline could be taken from `from` up to `until`, the ramp has this
+// slope. Its level may be anything, and there may be any number of resets and pulses in between.
+pub spec fn is_steady(recording: Recording, slope: Int, from: Int, until: Int) -> Bool {
+  wave = recording.wave
+  every time in from - wave.delay()..until - wave.delay() {
+    if recording.is_quiet(time + wave.delay()) {
+      is_ramp(wave, slope, wave.slow_from(time), wave.slow_until(time))
+    }
+  }
+}
+
+// **Rule 5.** On a steady slope, a lone step is measured at just its height, whatever the slope,
+// the ramp's level and the step's shape.
+pub proof fn energy_ignores_the_ramp(recording: Recording, step: Step, time: Int) {
+  spec (wave, due) = (recording.wave, time + recording.wave.delay())
+
+  require step.start <= time <= peak_time(wave, step.start), recording.is_measurable(time)
+  require step.is_alone(wave, wave.slow_from(time), wave.slow_until(time))
+  require is_steady(recording, step.slope, 0, due)
+
+  claim recording.measurement(time) == fate_of(wave.plan, step.height * wave.plan.slow_length)
+
+  reading = ramp_reading(wave, step.slope)
+  step_is_read(wave, step, wave.slow_from(time), wave.slow_until(time), wave.plan.slow_length)
+  prove wave.slow(time) == reading + step.height * wave.plan.slow_length
+  prove not recording.is_calm(0) and due >= 0
+  baseline_follows_the_ramp(recording, step.slope, 0, due)
+  steady_readings_give_their_level(
+    wave.plan.baseline_readings,
+    reading,
+    readings(recording, 0, due),
+  )
+}
+
+// What the slow filter reads on a ramp.
+pub spec fn ramp_reading(wave: Waveform, slope: Int) -> Int {
+  slope * wave.spacing() * wave.plan.slow_length
+}
+
+// How many readings of the baseline are taken from `from` up to `until`.
+pub spec fn readings(recording: Recording, from: Int, until: Int) -> Int {
+  range_list(from, until)
+    .count(time => recording.is_quiet(time) and time % recording.wave.spacing() == 0)
+}
+
+// **From when a slope sets in, every reading is that slope's.** baseline.stet's `error_is_halved`
+// says how fast the level then catches up.
+pub proof fn baseline_follows_the_ramp(recording: Recording, slope: Int, from: Int, until: Int) {
+  spec wave = recording.wave
+
+  require 0 <= from <= until, is_steady(recording, slope, from, until)
+
+  claim recording.baseline(until) == recording.baseline(from)
+    .plus_many(ramp_reading(wave, slope), readings(recording, from, until))
+
+  decreases until - from
+
+  if from < until {
+    baseline_follows_the_ramp(recording, slope, from, until - 1)
+    time = until - 1 - wave.delay()
+    (first, end) = (wave.slow_from(time), wave.slow_until(time))
+    if recording.is_quiet(until - 1) {
+      ramp_is_read(wave, slope, first, end, first, end, wave.plan.slow_length)
+      prove wave.slow(time) == ramp_reading(wave, slope)
+    }
+  }
+}
+
+// At a step's peak the filter is raised, so there's a pulse then or not long before.
+proof fn step_is_detected(recording: Recording, step: Step) {
+  spec (wave, peak) = (recording.wave, peak_time(recording.wave, step.start))
+
+  require step.is_visible(recording)
+
+  claim any time in peak - wave.pulse_width() + 1..=peak { recording.is_pulse(time) }
+
+  step_is_read(wave, step, wave.fast_from(peak), peak + 1, wave.plan.fast_length)
+  prove wave.fast(peak) == (step.height + ramp_height(wave, step.slope)) * wave.plan.fast_length
+  prove wave.is_raised(peak)
+  prove recording.is_pulse(peak)
+    or any time in peak - wave.pulse_width() + 1..peak { recording.is_pulse(time) }
+}
+
+// A filter whose two sums lie on each side of a step.
+proof fn step_is_read(wave: Waveform, step: Step, from: Int, until: Int, length: Int) {
+  spec settled = step.start + wave.plan.rise_time - 1
+
+  require length >= 1,
+    from + length <= step.start,
+    settled <= until - length,
+    step.is_alone(wave, from, until)
+
+  claim wave.sum(until - length, until) - wave.sum(from, from + length)
+    == length * (step.height + step.slope * (until - length - from))
+
+  difference = step.height + step.slope * (until - length - from)
+  prove every k in 0..length {
+    wave.voltage(until - length + k) == wave.voltage(from + k) + difference
+  }
+
+  sums_differ(wave, from, until - length, length, difference)
+}
+
+// A filter that lies within a ramp.
+proof fn ramp_is_read(
+  wave: Waveform,
+  slope: Int,
+  first: Int,
+  end: Int,
+  from: Int,
+  until: Int,
+  length: Int,
+) {
+  require length >= 1,
+    first <= from <= until - length,
+    until <= end,
+    is_ramp(wave, slope, first, end)
+  claim wave.sum(until - length, until) - wave.sum(from, from + length)
+    == length * slope * (until - length - from)
+
+  difference = slope * (until - length - from)
+  prove every k in 0..length {
+    wave.voltage(until - length + k) == wave.voltage(from + k) + difference
+  }
+
+  sums_differ(wave, from, until - length, length, difference)
+}
+
+proof fn sums_differ(wave: Waveform, a: Int, b: Int, length: Int, difference: Int) {
+  require length >= 0,
+    every k in 0..length { wave.voltage(b + k) == wave.voltage(a + k) + difference }
+  claim wave.sum(b, b + length) - wave.sum(a, a + length) == length * difference
+  decreases length
+
+  if length > 0 { sums_differ(wave, a, b, length - 1, difference) }
+}
