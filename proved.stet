@@ -58,7 +58,6 @@ pub proof fn binned_pulses_are_unspoiled(counter: Counter, entry: Entry, time: I
 
   pulses_and_time_are_judged_alike(counter)
   prove recording.is_clear(entry.time)
-  prove if time == 0 or recording.ends.has(time) { not recording.is_calm(time) }
 }
 
 // Rule 7. A push only adds its samples to the recording, and a drain leaves it alone.

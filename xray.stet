@@ -15,6 +15,8 @@ import ./src/spectrum { Fate, Spectrum, max_count }
 pub type Counter {
   filters: Filters,
   inspector: Inspector,
+
+  // How many samples it had at each end of a stream.
   ends: ProofOnly<List<Int>> = proof_only([]),
 }
   // **Its state depends on nothing but its recording.**
@@ -51,6 +53,7 @@ export fn Counter.new(settings: Settings) -> Counter fails BadSetting {
   claim succeeds == settings.is_valid()
   claim if succeeds { result.inspector.plan.settings() == settings }
 
+  // Its recording starts empty.
   claim if succeeds {
     result.recording().wave.samples == []
       and result.recording().ends == []

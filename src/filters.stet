@@ -84,7 +84,6 @@ pub simd fn Filters.load(edit self, block: [i16]) {
 
   spec origin = @wave.samples.size - block.size - @start
   spec oldest = @start - history(@plan)
-  prove are_sums(@sums, oldest, @start, @wave, origin)
 
   // A last group that's short is padded with zeros, whose sums the next block overwrites.
   whole_groups = block.size / group_size
@@ -97,16 +96,9 @@ pub simd fn Filters.load(edit self, block: [i16]) {
   for group in 0..block.size.ceil_div(group_size) {
     invariant sum == @sums[@start + group * group_size - 1]
     invariant are_sums(@sums, oldest, @start + min(group * group_size, block.size), @wave, origin)
-    invariant every done in 0..group {
-      @marks[done].has_clip_bits(@wave, origin + @start + done * group_size)
-    }
 
     at = group * group_size
     samples = if group < whole_groups { block[at..][..group_size] } else { padded[..] }
-    prove every k in 0..min(group_size, block.size - at) {
-      samples[k] == @wave.samples[origin + @start + at + k]
-    }
-
     sum = accumulate(samples, @plan.polarity, sum, edit @sums[@start + at..][..group_size])
     @marks[group].clipped = masks.bitmask_x64(k => {
       (samples[k] <= @plan.clip_low) | (samples[k] >= @plan.clip_high)
@@ -114,10 +106,6 @@ pub simd fn Filters.load(edit self, block: [i16]) {
   }
 
   for group in 0..block.size.ceil_div(group_size) {
-    invariant every done in 0..block.size.ceil_div(group_size) {
-      @marks[done].has_clip_bits(@wave, origin + @start + done * group_size)
-    }
-
     invariant every done in 0..group {
       @marks[done].has_fast_bits(@wave, origin + @start + done * group_size)
     }
@@ -212,10 +200,6 @@ pub fn Filters.next_marked(self, from: Size, raised_from: Size) -> Size? {
       has_bit(wanted, k) == (first + k >= from and @is_wanted(first + k, raised_from))
     }
 
-    prove every at in max(from, first)..min(first + group_size, @block_size) {
-      has_bit(wanted, at - first) == @is_wanted(at, raised_from)
-    }
-
     if wanted != 0 {
       at = first + masks.first_set_bit(wanted)
       return if at < @block_size { at } else { none }
@@ -269,10 +253,6 @@ pub fn Filters.run_length(self, at: Size) -> Size {
   lane = at % group_size
   length = min(masks.first_set_bit(changes >> lane) + 1, min(group_size - lane, @block_size - at))
   proof run_is_even(marks, changes, lane, length)
-  prove every time in @block_start() + at..@block_start() + at + length {
-    marks.is_alike(lane, time - @block_start() - at + lane)
-  }
-
   length
 }
 

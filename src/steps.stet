@@ -78,8 +78,9 @@ pub proof fn steps_are_told_apart(recording: Recording, first: Step, second: Ste
   claim any time in first_peak - wave.pulse_width() + 1..=first_peak { recording.is_pulse(time) }
   claim any time in first_peak + 1..=second_peak { recording.is_pulse(time) }
 
+  // Each has a pulse within one pulse width before its peak, and those two ranges don't overlap.
   step_is_detected(recording, first)
-  step_is_detected(recording, second)
+  step_is_detected(recording, second)  // The prover could find this one by itself.
 }
 
 // Wherever a reading of the baseline could be taken from `from` up to `until`, the ramp has this
@@ -107,7 +108,6 @@ pub proof fn energy_ignores_the_ramp(recording: Recording, step: Step, time: Int
   reading = ramp_reading(wave, step.slope)
   step_is_read(wave, step, wave.slow_from(time), wave.slow_until(time), wave.plan.slow_length)
   prove wave.slow(time) == reading + step.height * wave.plan.slow_length
-  prove not recording.is_calm(0) and due >= 0
   baseline_follows_the_ramp(recording, step.slope, 0, due)
   steady_readings_give_their_level(
     wave.plan.baseline_readings,
@@ -159,8 +159,6 @@ proof fn step_is_detected(recording: Recording, step: Step) {
   claim any time in peak - wave.pulse_width() + 1..=peak { recording.is_pulse(time) }
 
   step_is_read(wave, step, wave.fast_from(peak), peak + 1, wave.plan.fast_length)
-  prove wave.fast(peak) == (step.height + ramp_height(wave, step.slope)) * wave.plan.fast_length
-  prove wave.is_raised(peak)
   prove recording.is_pulse(peak)
     or any time in peak - wave.pulse_width() + 1..peak { recording.is_pulse(time) }
 }
@@ -178,9 +176,6 @@ proof fn step_is_read(wave: Waveform, step: Step, from: Int, until: Int, length:
     == length * (step.height + step.slope * (until - length - from))
 
   difference = step.height + step.slope * (until - length - from)
-  prove every k in 0..length {
-    wave.voltage(until - length + k) == wave.voltage(from + k) + difference
-  }
 
   sums_differ(wave, from, until - length, length, difference)
 }
@@ -203,9 +198,6 @@ proof fn ramp_is_read(
     == length * slope * (until - length - from)
 
   difference = slope * (until - length - from)
-  prove every k in 0..length {
-    wave.voltage(until - length + k) == wave.voltage(from + k) + difference
-  }
 
   sums_differ(wave, from, until - length, length, difference)
 }

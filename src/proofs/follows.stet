@@ -74,19 +74,16 @@ proof fn replay_follows(recording: Recording, size: Int) {
 
   wave = recording.wave
   if size == 0 {
-    first_follows(recording)
     end_follows(recording, State.first(wave))
   } else {
     before = replay(recording, size - 1)
     replay_follows(recording, size - 1)
     note_follows(recording, before)
     tick_follows(recording, before.note(wave))
+
+    // A stream may end after any sample.
     end_follows(recording, before.note(wave).tick(wave))
   }
-}
-
-proof fn first_follows(recording: Recording) {
-  claim follows(recording, State.first(recording.wave), 0, -1)
 }
 
 proof fn end_follows(recording: Recording, state: State) {
@@ -95,10 +92,7 @@ proof fn end_follows(recording: Recording, state: State) {
   spec after = if recording.ends.has(state.now) { state.end_stream(recording.wave) } else { state }
   claim follows(recording, after, state.now, state.now)
 
-  if recording.ends.has(state.now) {
-    prove not recording.is_calm(state.now)
-    rejections_are_right(recording, state, :cut_off)
-  }
+  if recording.ends.has(state.now) { prove not recording.is_calm(state.now) }
 }
 
 // A sample that isn't calm spoils every pulse that's waiting.
@@ -108,9 +102,6 @@ proof fn rejections_are_right(recording: Recording, state: State, reason: Reason
   require knows_waiting(recording, state, state.earlier),
     knows_waiting(recording, state, state.latest)
   claim has_counted(recording, state.reject_earlier(reason).reject_latest(reason), state.now)
-
-  prove if state.earlier.is_waiting { not recording.is_clear(state.earlier.time) }
-  prove if state.latest.is_waiting { not recording.is_clear(state.latest.time) }
 }
 
 proof fn note_follows(recording: Recording, state: State) {
@@ -128,13 +119,7 @@ proof fn note_follows(recording: Recording, state: State) {
   is_upset = recording.is_watched(now) and not recording.is_calm(now)
   middle = if is_upset { state.note_upset(wave, reason, 1) } else { state }
   if is_upset { rejections_are_right(recording, state, reason) }
-  prove knows_upsets(recording, middle, now + 1)
-  prove has_counted(recording, middle, now)
-  if recording.is_pulse(now) {
-    pulse_follows(recording, middle)
-  } else {
-    prove recording.pulses(now + 1) == recording.pulses(now)
-  }
+  if recording.is_pulse(now) { pulse_follows(recording, middle) }
 }
 
 proof fn pulse_follows(recording: Recording, state: State) {
@@ -153,15 +138,7 @@ proof fn pulse_follows(recording: Recording, state: State) {
     and knows_waiting(recording, after, after.latest)
   claim has_counted(recording, after, now + 1)
 
-  spacing = recording.wave.spacing()
-  prove not state.earlier.is_waiting
-  prove is_first_for_a_while(recording, now) == (now - state.latest.time >= spacing)
   prove recording.pulses(now + 1) == recording.pulses(now) + [now]
-  prove if now - state.latest.time < spacing {
-    not recording.is_clear(now) and not recording.is_clear(state.latest.time)
-  }
-
-  prove if now - state.settled_at < spacing { not recording.is_clear(now) }
 }
 
 proof fn tick_follows(recording: Recording, state: State) {
@@ -175,13 +152,8 @@ proof fn tick_follows(recording: Recording, state: State) {
     recording.is_clear(time) and recording.is_pulse(time)
   }
 
-  prove if state.latest.is_waiting and state.latest.time == time {
-    recording.is_clear(time) and recording.is_pulse(time)
-  }
-
   prove recording.usable_samples(now + 1)
     == recording.usable_samples(now) + Int(recording.is_usable(now))
-  prove state.tick(wave).mean == recording.baseline(now + 1)
 }
 
 proof fn quiet_is_known(recording: Recording, state: State) {
@@ -189,5 +161,4 @@ proof fn quiet_is_known(recording: Recording, state: State) {
   claim state.is_quiet(recording.wave, state.now) == recording.is_quiet(state.now)
 
   prove recording.is_watched(state.now) == (state.now >= state.watch_from)
-  prove state.now >= state.watch_from or not recording.is_calm(state.now)
 }

@@ -41,20 +41,6 @@ proof fn filters_are_kept(wave: Waveform, more: [i16], time: Int) {
 
   spec (longer, due) = (wave.followed_by(more), time - wave.delay())
   claim longer.fast(time) == wave.fast(time) and longer.slow(due) == wave.slow(due)
-
-  (fast, slow) = (wave.plan.fast_length, wave.plan.slow_length)
-  sum_is_kept(wave, more, time + 1 - fast, time + 1)
-  sum_is_kept(wave, more, wave.fast_from(time), wave.fast_from(time) + fast)
-  sum_is_kept(wave, more, wave.slow_until(due) - slow, wave.slow_until(due))
-  sum_is_kept(wave, more, wave.slow_from(due), wave.slow_from(due) + slow)
-}
-
-proof fn sum_is_kept(wave: Waveform, more: [i16], from: Int, until: Int) {
-  require until <= wave.samples.size
-  claim wave.followed_by(more).sum(from, until) == wave.sum(from, until)
-  decreases until - from
-
-  if from < until { sum_is_kept(wave, more, from, until - 1) }
 }
 
 pub proof fn replay_of_end(recording: Recording, size: Int) {

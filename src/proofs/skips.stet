@@ -102,10 +102,7 @@ pub proof fn no_reading(
 
   decreases until - middle
 
-  if middle < end {
-    no_reading(wave, first, from, middle, next, end - 1)
-    prove (end - 1) % wave.spacing() != 0
-  }
+  if middle < end { no_reading(wave, first, from, middle, next, end - 1) }
 }
 
 // The samples up to `until` are decided by the earlier pulse alone, or else by the latest one
