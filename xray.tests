@@ -183,6 +183,19 @@ test "a slow reset never moves a pulse into another bin, or spoils the baseline"
   expect energies(spectrum) == if at < 1045 { [500] } else { [500, 500] }
 }
 
+// These are the two limits that NOTES.md gives.
+test "a fall isn't a reset if it's below the threshold, or while a small X-ray hides it" {
+  too_slow = slow_reset(1042, 24) + [(1000, 1000)]
+  expect energies(count(staircase(1200, too_slow), quick_start)) == [499]
+
+  hidden = slow_reset(1042, 26) + [(1000, 1000), (1048, 100)]
+  expect energies(count(staircase(1200, hidden), quick_start)) == [499]
+
+  // A threshold that's well below the fall catches both.
+  cautious = Settings { ..quick_start, reset_threshold: 100 }
+  expect count(staircase(1200, each(too_slow, hidden)), cautious).rejected == Rejected { reset: 1 }
+}
+
 test "ringing after a reset is blamed on the reset" {
   spectrum = count(staircase(200, [reset, (106, 80), (108, -80), (114, 30)]))
   expect spectrum.detected == 2 and spectrum.rejected == Rejected { reset: 2 }

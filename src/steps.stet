@@ -83,6 +83,19 @@ pub proof fn steps_are_told_apart(recording: Recording, first: Step, second: Ste
   step_is_detected(recording, second)  // The prover could find this one by itself.
 }
 
+// **A fall is a reset if it reaches the threshold in the fast filter,** whether it's a step
+// backward, a steep ramp with a step of no height, or both.
+pub proof fn fall_is_a_reset(wave: Waveform, fall: Step) {
+  spec peak = peak_time(wave, fall.start)
+
+  require fall.is_alone(wave, wave.fast_from(peak), peak + 1)
+
+  claim wave.is_reset(peak)
+    == (fall.height + ramp_height(wave, fall.slope) <= -wave.plan.reset_threshold)
+
+  step_is_read(wave, fall, wave.fast_from(peak), peak + 1, wave.plan.fast_length)
+}
+
 // Wherever a reading of the baseline could be taken from `from` up to `until`, the ramp has this
 // slope. Its level may be anything, and there may be any number of resets and pulses in between.
 pub spec fn is_steady(recording: Recording, slope: Int, from: Int, until: Int) -> Bool {
