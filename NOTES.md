@@ -3,7 +3,7 @@
 ## Open questions about the spec
 - **What does the digitizer deliver?** The spec doesn't say. We take signed 16-bit samples at a steady rate, from a preamplifier whose voltage ramps one way and is reset the other way. A preamplifier whose steps decay needs a correction that isn't here.
 - **What is usable time?** We count a sample as usable if an X-ray that was due to be measured on it would have been. That's the definition that makes counts per usable second independent of the count rate.
-- **How slow may a reset be?** A fall is a reset once the fast filter sees it drop by `reset_threshold`, which takes that much within `fast_length + rise_time - 1` samples (25 counts a sample in README.md). A pulse is rejected if it would be measured on any sample that the filter was then looking at. A slower fall can't be told from the ramp, and an X-ray on top of one that only just qualifies can hide it for a few samples. So set the threshold well below what a reset does.
+- **How slow may a reset be?** In rules 4 and 5, a reset is a fall that the fast filter sees drop by `reset_threshold`, which takes 25 counts a sample with README.md's settings. It may have begun on any sample that the filter was then looking at. A slower fall is taken for part of the ramp, and an X-ray on top of one that only just qualifies can hide it for some samples. We leave it to the caller to set the threshold well below what a reset does.
 - **How quickly must the baseline follow a change in the ramp's slope?** Rule 5 is exact on a steady slope, but a baseline that averages out noise can't also follow a change at once. We keep measuring while it catches up, at the pace that README.md gives, and the caller chooses between the two with `baseline_readings`. Rejecting those pulses instead would need a setting for how far a reading may stray.
 - **Where does a pulse go if a drain comes while it's being measured?** Into the next drain, both as detected and as a bin or a rejection, so that each drain adds up by itself.
 
@@ -12,7 +12,7 @@
 2. Two detected pulses too close to measure are both rejected.
 3. Usable and unusable time add up exactly to the number of samples received.
 4. A pulse that a reset or a clipped sample could have spoiled never enters the histogram.
-5. An X-ray's energy doesn't depend on the ramp beneath it, before or after a reset.
+5. An X-ray's energy doesn't depend on the ramp beneath it, before or after a reset. When the ramp's slope changes, the baseline catches up with it at the pace that README.md gives.
 6. The same specimen gives the same counts per usable second, however many pulses are rejected.
 7. It makes no difference how the samples are cut into pushes, or when the counts are drained.
 

@@ -58,25 +58,38 @@ int main(void) {
 - **End the stream** at the end of a run, and whenever the digitizer drops samples. Otherwise the jump could pass for an X-ray.
 - **Compare runs** by their counts per usable second.
 
-out/xray.h describes each setting and each reason for rejection. Two pulses are *too close* if they're detected fewer than `slow_length + fast_length + 2 * rise_time - 3` samples apart, so a longer slow filter gives sharper peaks and more pile-up. Be generous with `rise_time`, since a large step that takes longer can be rejected as two.
+out/xray.h describes each setting and each reason for rejection. The *minimum spacing* is `slow_length + fast_length + 2 * rise_time - 3` samples, and two pulses are *too close* if they're detected less than that apart. So a longer slow filter gives sharper peaks and more pile-up. Be generous with `rise_time`, since a large step that takes longer can be rejected as two.
 
 One core of a recent Xeon counts 500 to 1,000 million samples a second, at up to a million X-rays a second. hosts/c/speed.c measures that, and is built as the demo is.
 
 ## What it can't see
 - Two X-rays that begin fewer than `2 * (fast_length + rise_time) - 3` samples apart (15 above) may be detected as one, with up to the sum of their energies.
-- When the ramp's slope changes, energies are off until the baseline has caught up, even across the end of a stream. The error starts at the change in slope times the minimum spacing, and at least halves with every `baseline_readings` readings, which come one to each minimum spacing of usable time. With the settings above, a change of 1 count a sample starts at 255 eV, is under 10 eV after 52,000 usable samples, and is gone after 110,000. A new counter starts a new baseline.
+- A fall of less than `reset_threshold` in `fast_length + rise_time - 1` samples isn't seen as a reset, and a small X-ray can hide one that only just qualifies. Either can make a pulse read low, so set the threshold well below what a reset does.
+- When the ramp's slope changes, energies are off until the baseline has caught up, even across the end of a stream. The error starts at the change in slope times the minimum spacing, and at least halves with every `baseline_readings` readings, which come on average one to each minimum spacing of usable time. With the settings above, a change of 1 count a sample starts at 255 eV, is under 10 eV after 52,000 usable samples, and is gone after 110,000. A new counter starts a new baseline.
 - An X-ray that sets off a reset is rejected, and a large one is likelier to. So a line reads low by its step's share of the ramp, which is 2% for iron in the demo. That's the same at every count rate.
 
 ## What's proved
-For all settings and samples, however the calls are ordered:
+src/recording.stet says what a stream of samples ought to count, in terms of the plain sums in src/waveform.stet. The code is proved to count just that, and proved.stet draws the rules from it. For all settings and samples, however the calls are ordered:
+- Just the settings that out/xray.h allows are accepted, and all of those are the ones in use.
+- Pulses, resets and clipped samples are found exactly where those sums and your thresholds put them.
 - Every detected pulse enters exactly one histogram bin or one rejection count, and each drain's counts add up to its `detected`. A pulse that's still being measured is carried into the next drain.
-- No pulse in the histogram is too close to another detected pulse, so two that are too close are both rejected. Nor is it that close to a detected reset or clipped sample, or to the recovery time after one. Before one, the margin is `fast_length` wider.
-- Each drain's usable and unusable time add up to exactly the samples pushed since the last one.
+- Two pulses that are too close are both rejected.
+- The samples that measure a binned pulse are all from one stream. None is clipped, in a recovery time, one on which another detected pulse may have been rising, or one that the fast filter was looking at when it found a reset.
+- A pulse that's far enough from all of those is measured, once the baseline is known. It enters the bin for its reading less the baseline, if there is such a bin.
+- Each drain's usable and unusable time add up to exactly the samples pushed since the last one. A sample is usable just if no pulse was due on it, and one that had been would have passed that same test.
+- The drains add up to the same counts, however the samples are cut into pushes and whenever you drain.
 - No call overflows or reads out of range, and a push always ends and never allocates.
 
-## What's only tested
-Finding pulses, resets and clipped samples is only tested. So is that a lone pulse does get measured, which bin or rejection count it enters, which samples are usable, and that it doesn't matter how the samples are cut into pushes. These are compared exactly with a plain model, on random streams.
+The rest is proved only for a straight ramp with no noise, and steps of any shape that settle within `rise_time`. It's in src/steps.stet and src/baseline.stet.
+- A lone step that reaches the threshold is detected, unless the ramp alone would reach it. Two such steps are two pulses if they're as far apart as the bound above. A fall is a reset if it reaches `reset_threshold` in the fast filter.
+- If the slope has been the same for all of the baseline's readings, a lone step that's measured enters the bin that holds its exact energy, whatever the slope, the voltage and the resets before it.
+- After a change of slope, each `baseline_readings` readings at least halve the baseline's error, apart from rounding.
 
-hosts/c/tests.c, which test/hosts.sh runs, also counts a simulated detector at 30,000 to 1,000,000 X-rays a second. Each peak has to stay within 2 eV of its true energy, and its counts per usable second within counting error of the true rate, less the loss to resets above. The library hasn't been tried on a real detector.
+The proofs stop at what the fast filter can detect. They say nothing of a step or a fall below its thresholds, and they take `rise_time` and `recovery_time` on trust.
+
+## What's only tested
+Which reason a rejected pulse is counted under is only tested, unless its energy was out of range. That's compared exactly with a plain model, as all the other counts are, on random streams and with filters of up to 2,100 samples.
+
+So is all that depends on noise or chance, including that counts per usable second don't depend on the count rate. hosts/c/tests.c, which test/hosts.sh runs, counts a simulated detector at 30,000 to 1,000,000 X-rays a second. Each peak has to stay within 2 eV of its true energy, and its counts per usable second within counting error of the true rate, less the loss to resets above. The library hasn't been tried on a real detector.
 
 At run time, the process is aborted if `polarity` is neither of its two values, if a counter is pushed more than 2^62 samples in all, or if there's no memory for a new counter or a drain.
