@@ -106,6 +106,7 @@ pub simd fn Filters.load(edit self, block: [i16]) {
   }
 
   for group in 0..block.size.ceil_div(group_size) {
+    // Each group's marks stay right while the later ones are filled in.
     invariant every done in 0..group {
       @marks[done].has_fast_bits(@wave, origin + @start + done * group_size)
     }
@@ -118,8 +119,6 @@ pub simd fn Filters.load(edit self, block: [i16]) {
     } by {
       fast_is_right(reach, @plan.fast_span() + k, @wave, first - @plan.fast_span())
     }
-
-    prove @marks[group].has_fast_bits(@wave, first)
   }
 }
 

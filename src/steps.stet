@@ -188,8 +188,8 @@ proof fn step_is_read(wave: Waveform, step: Step, from: Int, until: Int, length:
   claim wave.sum(until - length, until) - wave.sum(from, from + length)
     == length * (step.height + step.slope * (until - length - from))
 
+  // Each sample of the later sum is this much above its partner in the earlier one.
   difference = step.height + step.slope * (until - length - from)
-
   sums_differ(wave, from, until - length, length, difference)
 }
 
@@ -210,8 +210,8 @@ proof fn ramp_is_read(
   claim wave.sum(until - length, until) - wave.sum(from, from + length)
     == length * slope * (until - length - from)
 
+  // As in `step_is_read`, with no step.
   difference = slope * (until - length - from)
-
   sums_differ(wave, from, until - length, length, difference)
 }
 

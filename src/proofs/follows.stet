@@ -73,9 +73,7 @@ proof fn replay_follows(recording: Recording, size: Int) {
   decreases size
 
   wave = recording.wave
-  if size == 0 {
-    end_follows(recording, State.first(wave))
-  } else {
+  if size > 0 {
     before = replay(recording, size - 1)
     replay_follows(recording, size - 1)
     note_follows(recording, before)
