@@ -75,14 +75,14 @@ src/recording.stet says what a stream of samples ought to count, in terms of the
 - Every detected pulse enters exactly one histogram bin or one rejection count, and each drain's counts add up to its `detected`. A pulse that's still being measured is carried into the next drain.
 - Two pulses that are too close are both rejected.
 - The samples that measure a binned pulse are all from one stream. None is clipped, in a recovery time, one on which another detected pulse may have been rising, or one that the fast filter was looking at when it found a reset.
-- A pulse that's far enough from all of those is measured, once the baseline is known. It enters the bin for its reading less the baseline, if there is such a bin.
+- Once the baseline is known, a pulse is measured if it's a minimum spacing from every other pulse and from the last recovery time, and no reset, clipped sample or end of the stream comes within a minimum spacing and `fast_length` after it. It enters the bin for its reading less the baseline, if there is such a bin.
 - Each drain's usable and unusable time add up to exactly the samples pushed since the last one. A sample is usable just if no pulse was due on it, and one that had been would have passed that same test.
 - The drains add up to the same counts, however the samples are cut into pushes and whenever you drain.
 - No call overflows or reads out of range, and a push always ends and never allocates.
 
 The rest is proved only for a straight ramp with no noise, and steps of any shape that settle within `rise_time`. It's in src/steps.stet and src/baseline.stet.
 - A lone step that reaches the threshold is detected, unless the ramp alone would reach it. Two such steps are two pulses if they're as far apart as the bound above. A fall is a reset if it reaches `reset_threshold` in the fast filter.
-- If the slope has been the same for all of the baseline's readings, a lone step that's measured enters the bin that holds its exact energy, whatever the slope, the voltage and the resets before it.
+- If the slope has been the same for all of the baseline's readings, a lone step that's measured enters the bin that holds its exact energy, if there is one, whatever the slope, the voltage and the resets before it.
 - After a change of slope, each `baseline_readings` readings at least halve the baseline's error, apart from rounding.
 
 The proofs stop at what the fast filter can detect. They say nothing of a step or a fall below its thresholds, and they take `rise_time` and `recovery_time` on trust.
