@@ -249,3 +249,30 @@ test "a jump between two streams is neither a pulse nor a reset, and the baselin
   expect spectrum.detected == 1 and energies(spectrum) == [300]
   expect spectrum.unusable_samples == 23 + 27
 }
+
+// A digitizer that delivers short records has gaps between them, so each is a stream. With
+// README.md's settings, all but 196 samples of each are quiet, and the baseline needs 256 * 51.
+fn Counter.push_records(edit self, record: [i16], times: Int) {
+  for _ in 0..times {
+    @push(record)
+    @end_stream()
+  }
+}
+
+test "a new counter learns its baseline from short records, whatever their size" {
+  size = each(203, 204, 205)
+  var counter = Counter.new(typical)
+  counter.push_records(staircase(size, [], slope: 1), 2000)
+  counter.push(staircase(size, [(144, 1000)], slope: 1))
+  expect energies(counter.drain()) == [500]
+}
+
+test "the baseline catches up with a new slope in short records, whatever their size" {
+  size = each(203, 204, 205)
+  var counter = Counter.new(typical)
+  counter.push_records(staircase(400 * 51, []), 1)
+  counter.push_records(staircase(size, [], slope: 1), 16_000)
+  counter.push(staircase(size, [(144, 1000)], slope: 1))
+  spectrum = counter.drain()
+  expect spectrum.usable_samples > 110_000 and energies(spectrum) == [500]
+}
