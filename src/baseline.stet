@@ -53,11 +53,11 @@ pub proof fn steady_readings_give_their_level(length: ReadingCount, reading: Int
 }
 
 // **When the ramp changes, each `length` readings at least halve the error.**
-pub proof fn error_is_halved(mean: Mean, reading: Int) {
-  require mean.is_known()
-  claim 2 * mean.plus_many(reading, mean.length).error(reading) <= mean.error(reading)
+pub proof fn error_is_halved(mean: Mean, reading: Int, times: Int) {
+  require mean.is_known(), times >= mean.length
+  claim 2 * mean.plus_many(reading, times).error(reading) <= mean.error(reading)
 
-  error_falls(mean, reading, mean.length)
+  error_falls(mean, reading, times)
 }
 
 // A reading takes a share of one in `length` off the error. While at least half of the error is

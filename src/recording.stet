@@ -49,6 +49,10 @@ pub spec fn Recording.is_quiet(self, time: Int) -> Bool {
   @is_clear(time - @wave.delay()) and not @is_pulse(time - @wave.delay())
 }
 
+pub spec fn Recording.quiet_samples(self, until: Int) -> Int {
+  range_list(0, until).count(time => @is_quiet(time))
+}
+
 // The mean of the slow filter on the quiet samples before `time`, one to each minimum spacing.
 pub spec fn Recording.baseline(self, time: Int) -> Mean {
   decreases time

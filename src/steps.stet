@@ -1,7 +1,7 @@
 // What the filters make of a real ramp and a real step. This shows that the sums and the timing in
 // waveform.stet and recording.stet are the right ones, and not just the ones that the code has.
 
-import ./baseline { steady_readings_give_their_level }
+import ./baseline { error_is_halved, steady_readings_give_their_level }
 import ./recording { Recording }
 import ./spectrum { fate_of }
 import ./waveform { Waveform }
@@ -140,9 +140,35 @@ pub spec fn readings(recording: Recording, from: Int, until: Int) -> Int {
     .count(time => recording.is_quiet(time) and time % recording.wave.spacing() == 0)
 }
 
-// **From when a slope sets in, every reading is that slope's.** baseline.stet's `error_is_halved`
-// says how fast the level then catches up.
-pub proof fn baseline_follows_the_ramp(recording: Recording, slope: Int, from: Int, until: Int) {
+// The quiet time that a baseline's worth of readings should take.
+pub spec fn baseline_time(wave: Waveform) -> Int { wave.plan.baseline_readings * wave.spacing() }
+
+// **The baseline is known after just that much quiet time,** however it's broken up, and whatever
+// the samples are.
+pub proof fn baseline_is_known_in_time(recording: Recording, time: Int) {
+  require time >= 0
+  claim recording.baseline(time).is_known()
+    == (recording.quiet_samples(time) >= baseline_time(recording.wave))
+}
+
+// **On a new slope, that much usable time at least halves the baseline's error,** however it's
+// broken up.
+pub proof fn baseline_catches_up(recording: Recording, slope: Int, from: Int, until: Int) {
+  spec reading = ramp_reading(recording.wave, slope)
+
+  require 0 <= from <= until, is_steady(recording, slope, from, until)
+  require recording.baseline(from).is_known()
+  require recording.usable_samples(until) - recording.usable_samples(from)
+    >= baseline_time(recording.wave)
+
+  claim 2 * recording.baseline(until).error(reading) <= recording.baseline(from).error(reading)
+
+  baseline_follows_the_ramp(recording, slope, from, until)
+  error_is_halved(recording.baseline(from), reading, readings(recording, from, until))
+}
+
+// From when a slope sets in, every reading is that slope's.
+proof fn baseline_follows_the_ramp(recording: Recording, slope: Int, from: Int, until: Int) {
   spec wave = recording.wave
 
   require 0 <= from <= until, is_steady(recording, slope, from, until)
