@@ -2,8 +2,8 @@ import ./src/fixtures { small, typical }
 import ./src/spectrum { Rejected }
 
 // With the `small` settings, the first 5 samples fill the fast filter, 5 more are for recovery, and
-// the first clear one comes 27 later. The baseline is read on samples 39 and 52.
-const first_usable = 53
+// the first clear one comes 27 later. The baseline is read on samples 49 and 62.
+const first_usable = 63
 
 // A ramp with a step of the given height at each given time.
 fn staircase(size: Size, steps: [(Int, Int)], slope: Int = 0) -> List<i16> {

@@ -26,6 +26,9 @@ pub type Inspector {
   pub readonly plan: Plan,
   baseline: Baseline,
 
+  // How many samples so far have been clear enough to read the baseline on.
+  quiet_samples: Count = 0,
+
   // The counts since the last drain. Its `detected` includes the pulses that are still waiting.
   pub readonly counts: Spectrum,
 
@@ -70,6 +73,7 @@ pub type Inspector {
   claim @watch_from < @now + @plan.fast_span()
   // No count can overflow before the time does.
   claim @counts.samples <= @now and @counts.detected <= max(@latest.time + 1, 0)
+  claim @quiet_samples <= @now
 
 // How many pulses are waiting to be measured.
 pub fn Inspector.waiting(self) -> Int { Int(@earlier.is_waiting) + Int(@latest.is_waiting) }
@@ -84,6 +88,7 @@ pub spec fn Inspector.state(self) -> State {
     settled_at: @settled_at,
     upset: @upset,
     mean: @baseline.mean(),
+    quiet_samples: @quiet_samples,
     entries: @drained.entries + @entries,
     usable: @drained.usable + @counts.usable_samples,
   }
@@ -257,10 +262,11 @@ inline fn Inspector.account(
   // On a clear sample, the slow filter reads just what it would for a pulse with no height.
   spacing = @plan.min_spacing()
   clear_from = max(@now, max(pulse.time, @settled_at) + spacing + @plan.wait_time() - 1)
-  usable = if clear_from < until {
-    follow_baseline(edit @baseline, clear_from, until, filters, block_start)
-  } else {
-    0
+  var usable = 0
+  if clear_from < until {
+    usable =
+      follow_baseline(edit @baseline, @quiet_samples, clear_from, until, filters, block_start)
+    @quiet_samples += until - clear_from
   }
 
   @counts.samples += until - @now
@@ -272,6 +278,7 @@ inline fn Inspector.account(
 // Reads the baseline on a stretch of clear samples, and returns how many of them it was known for.
 inline fn follow_baseline(
   edit baseline: Baseline,
+  quiet_before: Count,
   from: Count,
   until: Count,
   filters: Filters,
@@ -281,23 +288,27 @@ inline fn follow_baseline(
   proved require filters.block_start() == block_start
   claim 0 <= result <= until - from
   claim skips.Stretch { mean: baseline.mean(), usable: result }
-    == skips.quiet_stretch(filters.wave, (old baseline).mean(), from, until)
+    == skips.quiet_stretch(filters.wave, (old baseline).mean(), quiet_before, from, until)
 
-  // Readings are taken at fixed times, so those just after a pulse get no more than their share.
+  // Readings are evenly spaced in quiet time, so those just after a pulse get no more than their
+  // share. If they went by the clock, short stretches that kept step with it could miss them all.
   spacing = filters.plan.min_spacing()
+  first_reading = from + spacing - 1 - quiet_before % spacing
   var usable_from = from
   spec first = baseline.mean()
-  proof skips.no_reading(filters.wave, first, from, from, from.round_up(spacing), until)
-  for time in from.round_up(spacing)..until by spacing {
-    invariant time % spacing == 0 and from <= usable_from <= min(time, until)
-    invariant skips.quiet_stretch(filters.wave, first, from, min(time, until)) == skips.Stretch {
-      mean: baseline.mean(),
-      usable: if baseline.mean().is_known() { min(time, until) - usable_from } else { 0 },
-    }
+  proof skips.no_reading(filters.wave, first, quiet_before, from, from, first_reading, until)
+  for time in first_reading..until by spacing {
+    invariant (quiet_before + time + 1 - from) % spacing == 0
+    invariant from <= usable_from <= min(time, until)
+    invariant skips.quiet_stretch(filters.wave, first, quiet_before, from, min(time, until))
+      == skips.Stretch {
+        mean: baseline.mean(),
+        usable: if baseline.mean().is_known() { min(time, until) - usable_from } else { 0 },
+      }
 
     if baseline.level() is none { usable_from = time + 1 }
     baseline.add(filters.slow(time - block_start))
-    proof skips.no_reading(filters.wave, first, from, time + 1, time + spacing, until)
+    proof skips.no_reading(filters.wave, first, quiet_before, from, time + 1, time + spacing, until)
   }
 
   if baseline.level() is none { 0 } else { until - usable_from }

@@ -53,13 +53,18 @@ pub spec fn Recording.quiet_samples(self, until: Int) -> Int {
   range_list(0, until).count(time => @is_quiet(time))
 }
 
-// The mean of the slow filter on the quiet samples before `time`, one to each minimum spacing.
+// The baseline is read once for each minimum spacing of quiet time.
+pub spec fn Recording.is_reading(self, time: Int) -> Bool {
+  @is_quiet(time) and @quiet_samples(time + 1) % @wave.spacing() == 0
+}
+
+// The mean of the slow filter on the readings before `time`.
 pub spec fn Recording.baseline(self, time: Int) -> Mean {
   decreases time
 
   if time <= 0 { return Mean { length: @wave.plan.baseline_readings } }
   last = time - 1
-  if not @is_quiet(last) or last % @wave.spacing() != 0 { return @baseline(last) }
+  if not @is_reading(last) { return @baseline(last) }
   @baseline(last).plus(@wave.slow(last - @wave.delay()))
 }
 

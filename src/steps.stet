@@ -136,8 +136,7 @@ pub spec fn ramp_reading(wave: Waveform, slope: Int) -> Int {
 
 // How many readings of the baseline are taken from `from` up to `until`.
 pub spec fn readings(recording: Recording, from: Int, until: Int) -> Int {
-  range_list(from, until)
-    .count(time => recording.is_quiet(time) and time % recording.wave.spacing() == 0)
+  range_list(from, until).count(time => recording.is_reading(time))
 }
 
 // The quiet time that a baseline's worth of readings should take.
@@ -149,6 +148,9 @@ pub proof fn baseline_is_known_in_time(recording: Recording, time: Int) {
   require time >= 0
   claim recording.baseline(time).is_known()
     == (recording.quiet_samples(time) >= baseline_time(recording.wave))
+
+  baseline_counts_readings(recording, time)
+  readings_keep_pace(recording, 0, time)
 }
 
 // **On a new slope, that much usable time at least halves the baseline's error,** however it's
@@ -163,8 +165,35 @@ pub proof fn baseline_catches_up(recording: Recording, slope: Int, from: Int, un
 
   claim 2 * recording.baseline(until).error(reading) <= recording.baseline(from).error(reading)
 
+  baseline_counts_readings(recording, from)
+  readings_keep_pace(recording, from, until)
   baseline_follows_the_ramp(recording, slope, from, until)
   error_is_halved(recording.baseline(from), reading, readings(recording, from, until))
+}
+
+proof fn readings_keep_pace(recording: Recording, from: Int, until: Int) {
+  require 0 <= from <= until
+
+  spec (before, after) = (recording.quiet_samples(from), recording.quiet_samples(until))
+  spec spacing = recording.wave.spacing()
+  claim readings(recording, from, until) * spacing
+    == (after - after % spacing) - (before - before % spacing)
+  claim recording.usable_samples(until) - recording.usable_samples(from) <= after - before
+
+  decreases until - from
+
+  if from < until { readings_keep_pace(recording, from, until - 1) }
+}
+
+proof fn baseline_counts_readings(recording: Recording, time: Int) {
+  require time >= 0
+
+  spec (mean, length) = (recording.baseline(time), recording.wave.plan.baseline_readings)
+  claim mean.length == length and mean.count == min(readings(recording, 0, time), length)
+
+  decreases time
+
+  if time > 0 { baseline_counts_readings(recording, time - 1) }
 }
 
 // From when a slope sets in, every reading is that slope's.

@@ -73,7 +73,7 @@ fn Model.obstacle(self, time: Int) -> Reason? {
 fn Model.spectrum(self) -> Spectrum {
   s = @settings
   var out = Spectrum { bins: List.filled(s.bin_count, 0), ev_per_bin: s.ev_per_bin }
-  var reasons = List<Reason>(), readings = 0, total = 0
+  var reasons = List<Reason>(), quiet = 0, readings = 0, total = 0
 
   for time in 1 - @wait()..@points.size {
     is_real = time >= 0 and @points[time].is_pulse
@@ -85,7 +85,8 @@ fn Model.spectrum(self) -> Spectrum {
       if is_real { reasons.push(reason) }
     } else if not is_real {
       out.usable_samples += Int(is_ready)
-      if (time + @wait() - 1) % @spacing() == 0 {
+      quiet += 1
+      if quiet % @spacing() == 0 {
         total += @reading(time) - if is_ready { baseline } else { 0 }
         readings += 1
       }

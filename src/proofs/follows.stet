@@ -63,6 +63,7 @@ spec fn knows_waiting(recording: Recording, state: State, slot: Slot) -> Bool {
 spec fn has_counted(recording: Recording, state: State, noted: Int) -> Bool {
   (every entry in state.entries { recording.is_right(entry) })
     and state.entries.map(entry => entry.time) + state.waiting() == recording.pulses(noted)
+    and state.quiet_samples == recording.quiet_samples(state.now)
     and state.mean == recording.baseline(state.now)
     and state.usable == recording.usable_samples(state.now)
 }

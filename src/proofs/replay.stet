@@ -16,6 +16,7 @@ pub spec data State {
   settled_at: Int,
   upset: Reason = :warm_up,
   mean: Mean,
+  quiet_samples: Int = 0,
 
   // What has been counted, whether or not it has been drained.
   entries: List<Entry> = [],
@@ -112,7 +113,8 @@ pub spec fn State.tick(self, wave: Waveform) -> State {
     next.entries = @entries + [@measure(wave, time)]
   } else if @is_quiet(wave, @now) {
     next.usable += Int(@mean.is_known())
-    if @now % wave.spacing() == 0 { next.mean = @mean.plus(wave.slow(time)) }
+    next.quiet_samples += 1
+    if next.quiet_samples % wave.spacing() == 0 { next.mean = @mean.plus(wave.slow(time)) }
   }
 
   next

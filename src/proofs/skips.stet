@@ -69,14 +69,20 @@ proof fn unsettled(wave: Waveform, state: State, until: Int) {
 // The mean after a stretch of quiet samples, and how many of them were usable.
 pub spec data Stretch { mean: Mean, usable: Int }
 
-pub spec fn quiet_stretch(wave: Waveform, first: Mean, from: Int, until: Int) -> Stretch {
+pub spec fn quiet_stretch(
+  wave: Waveform,
+  first: Mean,
+  quiet_before: Int,
+  from: Int,
+  until: Int,
+) -> Stretch {
   decreases until - from
 
   if until <= from { return Stretch { mean: first, usable: 0 } }
   last = until - 1
-  var stretch = quiet_stretch(wave, first, from, last)
+  var stretch = quiet_stretch(wave, first, quiet_before, from, last)
   stretch.usable += Int(stretch.mean.is_known())
-  if last % wave.spacing() == 0 {
+  if (quiet_before + until - from) % wave.spacing() == 0 {
     stretch.mean = stretch.mean.plus(wave.slow(last - wave.delay()))
   }
 
@@ -87,22 +93,26 @@ pub spec fn quiet_stretch(wave: Waveform, first: Mean, from: Int, until: Int) ->
 pub proof fn no_reading(
   wave: Waveform,
   first: Mean,
+  quiet_before: Int,
   from: Int,
   middle: Int,
   next: Int,
   until: Int,
 ) {
-  require 0 <= from <= middle <= until,
+  require quiet_before >= 0,
+    from <= middle <= until,
     middle <= next < middle + wave.spacing(),
-    next % wave.spacing() == 0
+    (quiet_before + next + 1 - from) % wave.spacing() == 0
 
-  spec (before, end) = (quiet_stretch(wave, first, from, middle), min(next, until))
+  spec (before, end) = (quiet_stretch(wave, first, quiet_before, from, middle), min(next, until))
   spec usable = before.usable + if before.mean.is_known() { end - middle } else { 0 }
-  claim quiet_stretch(wave, first, from, end) == Stretch { mean: before.mean, usable }
+  claim quiet_stretch(wave, first, quiet_before, from, end) == Stretch { mean: before.mean, usable }
 
   decreases until - middle
 
-  if middle < end { no_reading(wave, first, from, middle, next, end - 1) }
+  if middle < end {
+    no_reading(wave, first, quiet_before, from, middle, next, end - 1)
+  }
 }
 
 // The samples up to `until` are decided by the earlier pulse alone, or else by the latest one
@@ -126,7 +136,7 @@ pub proof fn wait_at_once(wave: Waveform, state: State, is_earlier: Bool, until:
 
   spec is_due = slot.is_waiting and slot.time + wave.delay() < until
   spec quiet_from = max(state.now, max(slot.time, state.settled_at) + wave.spacing() + wave.delay())
-  spec stretch = quiet_stretch(wave, state.mean, quiet_from, until)
+  spec stretch = quiet_stretch(wave, state.mean, state.quiet_samples, quiet_from, until)
   claim state.wait(wave, until) == State {
     ..state,
     now: until,
@@ -134,6 +144,7 @@ pub proof fn wait_at_once(wave: Waveform, state: State, is_earlier: Bool, until:
     latest: if is_due and not is_earlier { Slot { time: slot.time } } else { state.latest },
     entries: if is_due { state.entries + [state.measure(wave, slot.time)] } else { state.entries },
     mean: stretch.mean,
+    quiet_samples: state.quiet_samples + max(until - quiet_from, 0),
     usable: state.usable + stretch.usable,
   }
 
