@@ -67,6 +67,29 @@ pub proof fn lone_step_is_detected(recording: Recording, step: Step) {
   }
 }
 
+// **A lone step is never detected twice,** which would reject it as pile-up. So if it's visible,
+// its only pulse is the one that `lone_step_is_detected` finds.
+pub proof fn lone_step_is_one_pulse(recording: Recording, step: Step, first: Int, last: Int) {
+  spec wave = recording.wave
+
+  require first <= last, recording.is_pulse(first), recording.is_pulse(last)
+  require step.is_alone(wave, wave.fast_from(first), last + 1)
+  require ramp_height(wave, step.slope) < wave.plan.pulse_threshold
+
+  claim first == last
+
+  // The filter is only raised while it has some of the step, which is for one pulse width.
+  (from, until, settled) = (wave.fast_from(first), last + 1, step.start + wave.plan.rise_time - 1)
+  length = wave.plan.fast_length
+  if first < step.start {
+    ramp_is_read(wave, step.slope, from, step.start, from, first + 1, length)
+  }
+
+  if settled <= wave.fast_from(last) {
+    ramp_is_read(wave, step.slope, settled, until, wave.fast_from(last), until, length)
+  }
+}
+
 // **Two steps that begin at least README.md's bound apart are two pulses.**
 pub proof fn steps_are_told_apart(recording: Recording, first: Step, second: Step) {
   spec wave = recording.wave
