@@ -17,8 +17,8 @@
 7. It makes no difference how the samples are cut into pushes, or when the counts are drained.
 
 ## Other rules
-- A pulse with several reasons for rejection is counted under the first to arise. If it comes just after both a reset and another pulse, the reset is blamed.
-- Ringing after a reset that crosses the threshold is detected as pulses, and rejected under `reset`.
+- A pulse with several reasons for rejection is counted under the first of these: the latest reset, clipped sample or start of a stream before it, a pulse before it, whatever comes first while it waits, and an unknown baseline.
+- Ringing after a reset that crosses the threshold is detected as pulses, and rejected under `reset`, or under `clipped` if the voltage has clipped since.
 - A sample that's both part of a reset and clipped counts as a reset.
 - A stream begins as if a reset had just ended, so its first `recovery_time` is unusable. Nothing is detected until the fast filter has filled.
 - A new counter measures nothing until it has `baseline_readings` readings, which takes that many minimum spacings of quiet time. The baseline is kept through drains and from one stream to the next.

@@ -74,6 +74,7 @@ src/recording.stet says what a stream of samples ought to count, in terms of the
 - Pulses, resets and clipped samples are found exactly where those sums and your thresholds put them.
 - Every detected pulse enters exactly one histogram bin or one rejection count, and each drain's counts add up to its `detected`. A pulse that's still being measured is carried into the next drain.
 - Two pulses that are too close are both rejected.
+- A pulse is only rejected for a reason that's true of it.
 - The samples that measure a binned pulse are all from one stream. None is clipped, in a recovery time, one on which another detected pulse may have been rising, or one that the fast filter was looking at when it found a reset.
 - Once the baseline is known, a pulse is measured if it's a minimum spacing from every other pulse and from the last recovery time, and no reset, clipped sample or end of the stream comes within a minimum spacing and `fast_length` after it. It enters the bin for its reading less the baseline, if there is such a bin.
 - Each drain's usable and unusable time add up to exactly the samples pushed since the last one. A sample is usable just if no pulse was due on it, and one that had been would have passed that same test.
@@ -88,7 +89,7 @@ The rest is proved only for a straight ramp with no noise, and steps of any shap
 The proofs stop at what the fast filter can detect. They say nothing of a step or a fall below its thresholds, and they take `rise_time` and `recovery_time` on trust.
 
 ## What's only tested
-Which reason a rejected pulse is counted under is only tested, unless its energy was out of range. That's compared exactly with a plain model, as all the other counts are, on random streams and with filters of up to 2,100 samples.
+When several reasons are true of a pulse, which one it's counted under is only tested. That's compared exactly with a plain model, as all the other counts are, on random streams and with filters of up to 2,100 samples.
 
 So is all that depends on noise or chance, including that counts per usable second don't depend on the count rate. hosts/c/tests.c, which test/hosts.sh runs, counts a simulated detector at 30,000 to 1,000,000 X-rays a second. Each peak has to stay within 2 eV of its true energy, and its counts per usable second within counting error of the true rate, less the loss to resets above. The library hasn't been tried on a real detector.
 

@@ -15,8 +15,8 @@ pub proof fn each_pulse_is_counted_once(counter: Counter) {
   replay_is_right(recording, size)
 }
 
-// A pulse is measured if it can be, and otherwise rejected. Time is usable by the same test, which
-// is what rule 6 rests on.
+// A pulse is measured if it can be, and otherwise rejected for a true reason. Time is usable by the
+// same test, which is what rule 6 rests on.
 pub proof fn pulses_and_time_are_judged_alike(counter: Counter) {
   spec (recording, size) = (counter.recording(), counter.recording().wave.samples.size)
   claim every entry in counter.tally().entries { recording.is_right(entry) }

@@ -201,6 +201,18 @@ test "ringing after a reset is blamed on the reset" {
   expect spectrum.detected == 2 and spectrum.rejected == Rejected { reset: 2 }
 }
 
+test "a pulse after both a reset and clipping is blamed on the later of them" {
+  clips_first = staircase(200, [(0, 29_990), (95, 10), reset, (115, 300)])
+  expect count(clips_first).rejected == Rejected { reset: 1 }
+
+  clips_last = staircase(200, [(0, -25_000), reset, (115, 300)])
+  expect count(clips_last).rejected == Rejected { clipped: 1 }
+}
+
+test "pile-up is blamed before an unknown baseline" {
+  expect count(staircase(200, [(30, 300), (40, 300)])).rejected == Rejected { pile_up: 2 }
+}
+
 test "a reset and its recovery are unusable" {
   expect count(staircase(200, [reset])).unusable_samples == first_usable + 10 + 27
 }

@@ -2,7 +2,7 @@
 // code to, and it says nothing of pushes or drains.
 
 import ./baseline { Mean }
-import ./spectrum { Fate, fate_of }
+import ./spectrum { Fate, Reason, fate_of }
 import ./waveform { Waveform }
 
 // The samples, and how many of them there were at each end of a stream.
@@ -83,16 +83,40 @@ pub spec fn Recording.is_usable(self, time: Int) -> Bool {
   @is_measurable(time - @wave.delay()) and not @is_pulse(time - @wave.delay())
 }
 
+// This sample isn't calm, for this reason.
+pub spec fn Recording.is_upset(self, time: Int, reason: Reason) -> Bool {
+  if not @is_watched(time) { return reason is :warm_up }
+  if @wave.is_reset(time) { return reason is :reset }
+  @wave.is_clipped(time) and reason is :clipped
+}
+
+// This reason is true of a pulse that's detected at `time`. Several may be.
+pub spec fn Recording.is_spoiled(self, time: Int, reason: Reason) -> Bool {
+  spacing = @wave.spacing()
+  (first, due) = (time - spacing - @wave.plan.recovery_time, time + @wave.delay())
+  match reason {
+    :pile_up => any other in time - spacing + 1..time + spacing {
+      other != time and @is_pulse(other)
+    }
+    :reset | :clipped => any near in first..=due { @is_upset(near, reason) }
+    :warm_up => not @baseline(due).is_known()
+      or any near in first..=time { @is_upset(near, reason) }
+    :cut_off => any end in @ends { time < end <= due }
+    :below_range | :above_range => false
+  }
+}
+
 // A pulse that has been counted: when it was detected, and where it went.
 pub spec data Entry { time: Int, fate: Fate }
 
-// It was a pulse, and it went by its measurement if it could be measured, and else was rejected.
+// It was a pulse, and it went by its measurement if it could be measured, and else was rejected
+// for a true reason.
 pub spec fn Recording.is_right(self, entry: Entry) -> Bool {
   @is_pulse(entry.time)
     and if @is_measurable(entry.time) {
       entry.fate == @measurement(entry.time)
     } else {
-      entry.fate is :rejected(_)
+      entry.fate is :rejected(reason) and @is_spoiled(entry.time, reason)
     }
 }
 

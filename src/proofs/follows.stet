@@ -43,7 +43,7 @@ spec fn knows_stream(recording: Recording, state: State, ended: Int) -> Bool {
 spec fn knows_upsets(recording: Recording, state: State, noted: Int) -> Bool {
   last = state.settled_at - recording.wave.plan.recovery_time - 1
   state.watch_from - 1 <= last < max(noted, state.watch_from)
-    and not recording.is_calm(last)
+    and recording.is_upset(last, state.upset)
     and every time in last + 1..noted { recording.is_calm(time) }
 }
 
@@ -97,6 +97,12 @@ proof fn end_follows(recording: Recording, state: State) {
 // A sample that isn't calm spoils every pulse that's waiting.
 proof fn rejections_are_right(recording: Recording, state: State, reason: Reason) {
   require has_counted(recording, state, state.now), not recording.is_calm(state.now)
+  require if reason is :cut_off {
+    recording.ends.has(state.now)
+  } else {
+    recording.is_watched(state.now) and recording.is_upset(state.now, reason)
+  }
+
   require knows_pulses(recording, state, state.now), state.settled_at >= 0
   require knows_waiting(recording, state, state.earlier),
     knows_waiting(recording, state, state.latest)
