@@ -63,10 +63,12 @@ out/xray.h describes each setting and each reason for rejection. The *minimum sp
 One core of a recent Xeon counts 500 to 1,000 million samples a second, at up to a million X-rays a second. hosts/c/speed.c measures that, and is built as the demo is.
 
 ## What it can't see
-- Two X-rays that begin fewer than `2 * (fast_length + rise_time) - 3` samples apart (15 above) may be detected as one, with up to the sum of their energies.
-- A fall of less than `reset_threshold` in `fast_length + rise_time - 1` samples isn't seen as a reset, and a small X-ray can hide one that only just qualifies. Either can make a pulse read low, so set the threshold well below what a reset does.
-- When the ramp's slope changes, energies are off until the baseline has caught up, even across the end of a stream. The error starts at the change in slope times the minimum spacing, and at least halves with every `baseline_readings` readings, which come on average one to each minimum spacing of usable time. With the settings above, a change of 1 count a sample starts at 255 eV, is under 10 eV after 52,000 usable samples, and is gone after 110,000. A new counter starts a new baseline.
-- An X-ray that sets off a reset is rejected, and a large one is likelier to. So a line reads low by its step's share of the ramp, which is 2% for iron in the demo. That's the same at every count rate.
+- Two X-rays that begin fewer than `2 * (fast_length + rise_time) - 3` samples apart (15 above) may be detected as one, with up to the sum of their energies. With a million X-rays a second in one line, that makes a false peak at twice its energy, which is 4% of its size for iron and 18% for oxygen. The hidden X-ray can also make the next pulse read high.
+- An X-ray below `pulse_threshold` counts as part of the ramp, and a steeper ramp lifts more of them over it. So keep the threshold well below any line that you compare. With the demo's 250 eV, carbon at 277 eV loses 10% of its counts at 0.1 counts a sample, and under 1% at 2.
+- A fall of less than `reset_threshold` in `fast_length + rise_time - 1` samples isn't seen as a reset, and a small X-ray can hide one that only just qualifies. Either can make a pulse read low, and a fall that enters the baseline makes later ones read high until it has caught up. So set the threshold well below what a reset does.
+- When the ramp's slope changes, energies are off until the baseline has caught up, even across the end of a stream. The error starts at the change in slope times the minimum spacing, and at least halves with every `baseline_readings` minimum spacings of usable time. With the settings above, a change of 1 count a sample starts at 255 eV, is under 10 eV after 52,000 usable samples, and is gone after 110,000. A new counter starts a new baseline.
+- An X-ray that sets off a reset is rejected, and a large one is likelier to. So a line reads low by its step's share of the ramp, which is 2% for iron in the demo. That grows with the count rate, as more of the ramp goes by during the recovery. A line at 17.5 keV loses 5.5% at 100,000 X-rays a second, 6.3% at a million and 8% at two million.
+- Counts per usable second are only a rate if X-rays arrive at random. A test pulser's steps never pile up, so their rate reads high, and they may be binned with no usable time at all.
 
 ## What's proved
 src/recording.stet says what a stream of samples ought to count, in terms of the plain sums in src/waveform.stet. The code is proved to count just that, and proved.stet draws the rules from it. For all settings and samples, however the calls are ordered:
@@ -76,21 +78,22 @@ src/recording.stet says what a stream of samples ought to count, in terms of the
 - Two pulses that are too close are both rejected.
 - A pulse is only rejected for a reason that's true of it.
 - The samples that measure a binned pulse are all from one stream. None is clipped, in a recovery time, one on which another detected pulse may have been rising, or one that the fast filter was looking at when it found a reset.
+- The baseline is known after just `baseline_readings` minimum spacings of quiet time, however that's broken up. *Quiet* time is what would be usable with a baseline.
 - Once the baseline is known, a pulse is measured if it's a minimum spacing from every other pulse and from the last recovery time, and no reset, clipped sample or end of the stream comes within a minimum spacing and `fast_length` after it. It enters the bin for its reading less the baseline, if there is such a bin.
 - Each drain's usable and unusable time add up to exactly the samples pushed since the last one. A sample is usable just if no pulse was due on it, and one that had been would have passed that same test.
 - The drains add up to the same counts, however the samples are cut into pushes and whenever you drain.
 - No call overflows or reads out of range, and a push always ends and never allocates.
 
-The rest is proved only for a straight ramp with no noise, and steps of any shape that settle within `rise_time`. It's in src/steps.stet and src/baseline.stet.
-- A lone step that reaches the threshold is detected, unless the ramp alone would reach it. Two such steps are two pulses if they're as far apart as the bound above. A fall is a reset if it reaches `reset_threshold` in the fast filter.
-- If the slope has been the same for all of the baseline's readings, a lone step that's measured enters the bin that holds its exact energy, if there is one, whatever the slope, the voltage and the resets before it.
-- After a change of slope, each `baseline_readings` readings at least halve the baseline's error, apart from rounding.
+The rest is proved only for a ramp of a whole number of counts a sample, with no noise, and steps of any shape that settle within `rise_time`. It's in src/steps.stet and src/baseline.stet.
+- A lone step that reaches the threshold is detected just once, unless the ramp alone would reach it. Two such steps are told apart if they're as far apart as the bound above. A fall is a reset if it reaches `reset_threshold` in the fast filter.
+- If the slope has been the same for all of the baseline's readings, such a step that's measured enters the bin that holds its exact energy, if there is one, whatever the slope, the voltage and the resets before it.
+- After a change of slope, each `baseline_readings` minimum spacings of usable time at least halve the baseline's error, apart from rounding.
 
 The proofs stop at what the fast filter can detect. They say nothing of a step or a fall below its thresholds, and they take `rise_time` and `recovery_time` on trust.
 
 ## What's only tested
 When several reasons are true of a pulse, which one it's counted under is only tested. That's compared exactly with a plain model, as all the other counts are, on random streams and with filters of up to 2,100 samples.
 
-So is all that depends on noise or chance, including that counts per usable second don't depend on the count rate. hosts/c/tests.c, which test/hosts.sh runs, counts a simulated detector at 30,000 to 1,000,000 X-rays a second. Each peak has to stay within 2 eV of its true energy, and its counts per usable second within counting error of the true rate, less the loss to resets above. The library hasn't been tried on a real detector.
+So is all that depends on noise or chance, including that counts per usable second don't depend on the count rate. hosts/c/tests.c, which test/hosts.sh runs, counts a simulated detector at 30,000 to 1,000,000 X-rays a second. Each peak has to stay within 2 eV of its true energy, and its counts per usable second within counting error of the true rate, less the loss to resets above. Its two lines are well above the threshold. The percentages under "What it can't see" were measured on that detector, and no test keeps them. The library hasn't been tried on a real detector.
 
 At run time, the process is aborted if `polarity` is neither of its two values, if a counter is pushed more than 2^62 samples in all, or if there's no memory for a new counter or a drain.

@@ -112,6 +112,11 @@ test "steps of any size and speed are told apart from README.md's bound on, and 
   expect is_ever_missed
 }
 
+test "a step that's hidden in a pulse can make the next one read high" {
+  steps = even_step(1000, 50, 5) + even_step(1014, 50, 5) + [(1058, 1000)]
+  expect energies(count(staircase(1200, steps), quick_start)) == [46, 503]
+}
+
 test "a rejected pulse still spoils the next one" {
   spectrum = count(staircase(200, [(100, 300), (112, 300), (124, 300), (137, 500)]))
   expect spectrum.rejected == Rejected { pile_up: 3 } and energies(spectrum) == [500]
@@ -194,6 +199,12 @@ test "a fall isn't a reset if it's below the threshold, or while a small X-ray h
   // A threshold that's well below the fall catches both.
   cautious = Settings { ..quick_start, reset_threshold: 100 }
   expect count(staircase(1200, each(too_slow, hidden)), cautious).rejected == Rejected { reset: 1 }
+}
+
+test "a fall that isn't a reset enters the baseline, and makes later pulses read high" {
+  samples = staircase(1400, slow_reset(1000, 24) + [(1200, 1000)])
+  expect energies(count(samples, quick_start))[0] > 500
+  expect energies(count(samples, Settings { ..quick_start, reset_threshold: 100 })) == [500]
 }
 
 test "ringing after a reset is blamed on the reset" {
