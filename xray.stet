@@ -120,6 +120,7 @@ export fn Counter.drain(edit self) -> Spectrum {
   claim @drained() == @tally() and @tally() == old @tally() and @recording() == old @recording()
   claim result.bins.size == @inspector.plan.bin_count
     and result.ev_per_bin == @inspector.plan.ev_per_bin
+  claim result.pair_time == 2 * (@inspector.plan.fast_length + @inspector.plan.rise_time) - 3
 
   @inspector.drain()
 }

@@ -112,6 +112,11 @@ test "steps of any size and speed are told apart from README.md's bound on, and 
   expect is_ever_missed
 }
 
+test "a drain carries that bound as its pair time" {
+  expect count([], typical).pair_time == 15
+  expect count([], Settings { ..typical, fast_length: 5 }).pair_time == 17
+}
+
 test "a step that's hidden in a pulse can make the next one read high" {
   steps = even_step(1000, 50, 5) + even_step(1014, 50, 5) + [(1058, 1000)]
   expect energies(count(staircase(1200, steps), quick_start)) == [46, 503]
@@ -143,7 +148,7 @@ test "a pulse that's being measured during a drain goes into the next one" {
 
   expect first.detected == 0 and first.usable_samples + first.unusable_samples == cut
   expect second.detected == 1 and energies(second) == [300] and second.samples == 200 - cut
-  expect counter.drain() == Spectrum { bins: List.filled(1000, 0), ev_per_bin: 1 }
+  expect counter.drain() == Spectrum { bins: List.filled(1000, 0), ev_per_bin: 1, pair_time: 7 }
 }
 
 test "a drain carries over two pulses that are both being measured" {

@@ -50,6 +50,9 @@ pub data Spectrum {
   // The time in which an X-ray would have been measured. Divide a count by this to compare runs.
   usable_samples: Count = 0,
   unusable_samples: Count = 0,
+
+  // Two X-rays that begin fewer than this many samples apart may have passed for one pulse.
+  pair_time: Int,
 }
 
 pub spec fn Rejected.total(self) -> Int {
@@ -102,7 +105,11 @@ pub proof fn bin_holds_the_energy(plan: Plan, height: Int) {
 pub fn Spectrum.empty(plan: Plan) -> Spectrum {
   claim result.bins.sum() == 0 and every fate: Fate { result.count(fate) == 0 }
 
-  Spectrum { bins: List.filled(plan.bin_count, 0), ev_per_bin: plan.ev_per_bin }
+  Spectrum {
+    bins: List.filled(plan.bin_count, 0),
+    ev_per_bin: plan.ev_per_bin,
+    pair_time: plan.pulse_width(),
+  }
 }
 
 pub fn Rejected.add(edit self, reason: Reason) {

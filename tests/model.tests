@@ -72,7 +72,8 @@ fn Model.obstacle(self, time: Int) -> Reason? {
 // Goes through the recording, and tries on each sample the pulse that's due then, real or imagined.
 fn Model.spectrum(self) -> Spectrum {
   s = @settings
-  var out = Spectrum { bins: List.filled(s.bin_count, 0), ev_per_bin: s.ev_per_bin }
+  pair_time = 2 * (s.fast_length + s.rise_time) - 3
+  var out = Spectrum { bins: List.filled(s.bin_count, 0), ev_per_bin: s.ev_per_bin, pair_time }
   var reasons = List<Reason>(), quiet = 0, readings = 0, total = 0
 
   for time in 1 - @wait()..@points.size {
