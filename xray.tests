@@ -1,3 +1,4 @@
+import random
 import ./src/fixtures { small, typical }
 import ./src/spectrum { Rejected }
 
@@ -303,4 +304,49 @@ test "the baseline catches up with a new slope in short records, whatever their 
   counter.push(staircase(size, [(144, 1000)], slope: 1))
   spectrum = counter.drain()
   expect spectrum.usable_samples > 110_000 and energies(spectrum) == [500]
+}
+
+// A stream with steps of three sizes and a reset after every 20, some of which pile up.
+fn busy_stream() -> List<i16> {
+  var rng = random.new(11), voltage = 0, steps = 0
+  var samples = List<i16>()
+  for _ in 0..60_500 {
+    if rng.chance(0.004) {
+      steps += 1
+      voltage = if steps % 20 == 0 { 0 } else { voltage + 300 + 200 * rng.below(3) }
+    }
+
+    samples.push(i16(voltage + rng.between(-5, 5)))
+  }
+
+  samples
+}
+
+// Counts a stream, and drains after every `size` samples and at its end.
+fn drains_of(samples: [i16], size: Int, settings: Settings = typical) -> List<Spectrum> {
+  var counter = Counter.new(settings), drains = List<Spectrum>()
+  for chunk in samples.chunks(size) {
+    counter.push(chunk)
+    if chunk.size == size { drains.push(counter.drain()) }
+  }
+
+  counter.end_stream()
+  drains + [counter.drain()]
+}
+
+fn added(drains: [Spectrum]) -> Spectrum {
+  var total = drains[0]
+  for drain in drains[1..] { total = total.plus(drain) }
+  total
+}
+
+test "a run's drains add up to its single drain, in either order" {
+  stream = busy_stream()
+  single = drains_of(stream, 100_000)[0]
+  drains = drains_of(stream, 1000)
+  expect single.bins.sum() > 50 and single.rejected.pile_up > 0 and single.rejected.reset > 0
+  expect drains.size == 61 and added(drains) == single and added(drains.reversed()) == single
+
+  other = drains_of(stream, 100_000, Settings { ..typical, fast_length: 5 })[0]
+  expect single.plus(other) fails :pair_time
 }

@@ -148,3 +148,52 @@ pub fn Spectrum.add_measured(edit self, plan: Plan, reading: i32, baseline: i32)
     @bins[bin] += 1
   }
 }
+
+// Why two drains weren't added.
+pub table BadSum | rule: Str {
+  ev_per_bin     | "the drains must have the same bin width"
+  bin_count      | "the drains must have the same number of bins"
+  pair_time      | "the drains must have the same pair time"
+  too_large      | "no total may be more than 2^62"
+}
+
+// Says what the drains have to be.
+export fn BadSum.message(self) -> Str { @rule }
+
+// Returns a new drain with the sum of each count, and leaves these two as they were. They may be
+// the same one.
+export fn Spectrum.plus(self, other: Spectrum) -> Spectrum fails BadSum {
+  if @ev_per_bin != other.ev_per_bin { fail :ev_per_bin }
+  if @bins.size != other.bins.size { fail :bin_count }
+  if @pair_time != other.pair_time { fail :pair_time }
+
+  var bins = copy @bins
+  for bin in 0..bins.size { bins[bin] = add_counts(@bins[bin], other.bins[bin]) }
+  Spectrum {
+    bins,
+    ev_per_bin: @ev_per_bin,
+    detected: add_counts(@detected, other.detected),
+    rejected: @rejected.plus(other.rejected),
+    samples: add_counts(@samples, other.samples),
+    usable_samples: add_counts(@usable_samples, other.usable_samples),
+    unusable_samples: add_counts(@unusable_samples, other.unusable_samples),
+    pair_time: @pair_time,
+  }
+}
+
+fn Rejected.plus(self, other: Rejected) -> Rejected fails BadSum {
+  Rejected {
+    pile_up: add_counts(@pile_up, other.pile_up),
+    reset: add_counts(@reset, other.reset),
+    clipped: add_counts(@clipped, other.clipped),
+    warm_up: add_counts(@warm_up, other.warm_up),
+    cut_off: add_counts(@cut_off, other.cut_off),
+    below_range: add_counts(@below_range, other.below_range),
+    above_range: add_counts(@above_range, other.above_range),
+  }
+}
+
+fn add_counts(a: Count, b: Count) -> Count fails BadSum {
+  if a > max_count - b { fail :too_large }
+  a + b
+}
