@@ -1,4 +1,4 @@
-// Turns an X-ray detector's raw samples into an energy spectrum.
+// Turns an X-ray detector's raw samples into an energy spectrum, and reports which lines are in it.
 
 // A panic would end the lab's program in the middle of a run.
 must not panic
@@ -8,6 +8,7 @@ import ./src/inspector { Inspector, Tally }
 import ./src/proofs/growth
 import ./src/proofs/replay { replay }
 import ./src/recording { Recording }
+import ./src/report
 import ./src/settings { BadSetting, Plan, Settings }
 import ./src/spectrum { Fate, Spectrum, max_count }
 

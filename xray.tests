@@ -1,5 +1,7 @@
 import random
 import ./src/fixtures { small, typical }
+import ./src/refusal { Refusal }
+import ./src/regions { Line }
 import ./src/spectrum { Rejected }
 
 // With the `small` settings, the first 5 samples fill the fast filter, 5 more are for recovery, and
@@ -349,4 +351,19 @@ test "a run's drains add up to its single drain, in either order" {
 
   other = drains_of(stream, 100_000, Settings { ..typical, fast_length: 5 })[0]
   expect single.plus(other) fails :pair_time
+}
+
+test "added drains give the same report as the single one" {
+  stream = busy_stream()
+  drains = drains_of(stream, 1000)
+  lines = [1500, 2500, 3000].map(ev => Line { from_ev: ev - 100, until_ev: ev + 100 })
+  single = report.report(drains_of(stream, 100_000)[0], 40e6, 4, lines)
+  expect single.map(line => line.verdict) == [:found, :found, :not_found]
+  expect report.report(added(each(drains, drains.reversed())), 40e6, 4, lines) == single
+}
+
+test "a new counter's drain has no usable time to report on" {
+  (drain, lines) = (count([], typical), [Line { from_ev: 1000, until_ev: 1040 }])
+  expect report.report(drain, 40e6, 4, lines) fails Refusal { reason: :no_usable_time, .. }
+  expect report.report(drain, 40e6, 0, lines) fails Refusal { reason: :flank_size, .. }
 }

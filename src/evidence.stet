@@ -1,0 +1,138 @@
+// Weighs one line's counts against its background and its pairs.
+//
+// All of it is in whole numbers until the figures are given out, since rounding could tip a verdict
+// that's on the edge, or leave a net where a huge background should cancel.
+
+import big { Integer }
+import ./pairs { PairSpectrum }
+import ./regions { Bin, Region }
+import ./spectrum { Count, Spectrum }
+
+// A line is found if its net less its pairs is more than three errors, and doubtful if only its net
+// is. A weaker beam makes fewer pairs, and so settles a doubtful line.
+pub type Verdict = not_found | doubtful | found
+
+// What a report says of one line.
+pub data Finding {
+  // The counts in its window.
+  gross: F64,
+
+  // The straight line through its two flanks, summed over the window.
+  background: F64,
+
+  // The gross less the background, which may be negative, and its standard error.
+  net: F64,
+  error: F64,
+
+  // Those two per usable second.
+  rate: F64,
+  rate_error: F64,
+
+  // How much of the net could be two X-rays that passed for one. It's a generous allowance, so it
+  // hasn't been taken off the net or the rate.
+  pairs: F64,
+  verdict: Verdict,
+}
+
+// A spectrum's sums over a line's flanks and its window.
+data Sums { below: Integer, window: Integer, above: Integer }
+
+// The background is (below * the lower flank's sum + above * the upper one's) / divisor.
+data Weights { below: Int, above: Int, divisor: Int }
+
+fn Weights.new(region: Region) -> Weights {
+  (below, window, above) = (region.below.sum(), region.window.sum(), region.above.sum())
+  (flank_size, width) = (region.below.size, region.window.size)
+  Weights {
+    below: width * above - flank_size * window,
+    above: flank_size * window - width * below,
+    divisor: flank_size * (above - below),
+  }
+}
+
+// These two are times the divisor.
+fn Weights.background(self, sums: Sums) -> Integer {
+  sums.below.mul_int(@below).add(sums.above.mul_int(@above))
+}
+
+fn Weights.net(self, sums: Sums) -> Integer { sums.window.mul_int(@divisor).sub(@background(sums)) }
+
+// The error's square, times the divisor's.
+fn Weights.variance(self, sums: Sums) -> Integer {
+  sums.window
+    .mul_int(@divisor)
+    .mul_int(@divisor)
+    .add(sums.below.mul_int(@below).mul_int(@below))
+    .add(sums.above.mul_int(@above).mul_int(@above))
+}
+
+// A line's figures before rounding. They're times the divisor, as the weights give them, and the
+// pairs are also times the usable samples.
+pub type Evidence {
+  gross: Integer,
+  background: Integer,
+  net: Integer,
+  variance: Integer,
+  pairs: Integer,
+  divisor: Int,
+  usable_samples: Count,
+}
+
+pub fn Evidence.new(drain: Spectrum, region: Region, edit pairs: PairSpectrum) -> Evidence {
+  weights = Weights.new(region)
+  counts = Sums {
+    below: sum_of(drain.bins, region.below),
+    window: sum_of(drain.bins, region.window),
+    above: sum_of(drain.bins, region.above),
+  }
+
+  pair_net = weights.net(Sums {
+    below: pairs.sum(region.below),
+    window: pairs.sum(region.window),
+    above: pairs.sum(region.above),
+  })
+
+  Evidence {
+    gross: counts.window,
+    background: weights.background(counts),
+    net: weights.net(counts),
+    variance: weights.variance(counts),
+    pairs: if pair_net.negative { Integer.from_int(0) } else { pair_net.mul_int(drain.pair_time) },
+    divisor: weights.divisor,
+    usable_samples: drain.usable_samples,
+  }
+}
+
+fn sum_of(counts: [Count], bins: [Bin]) -> Integer {
+  Integer.from_i128(bins.sum(bin => i128(counts[bin])))
+}
+
+fn Evidence.verdict(self) -> Verdict {
+  net = @net.mul_int(@usable_samples)
+  variance = @variance.mul_int(@usable_samples).mul_int(@usable_samples)
+  if is_over_three_errors(net.sub(@pairs), variance) { return :found }
+  if is_over_three_errors(net, variance) { :doubtful } else { :not_found }
+}
+
+fn is_over_three_errors(excess: Integer, variance: Integer) -> Bool {
+  not excess.negative and excess.mul(excess).compare(variance.mul_int(9)) > 0
+}
+
+pub fn Evidence.finding(self, sample_rate: F64) -> Finding {
+  (divisor, usable_samples) = (F64(@divisor), F64(@usable_samples))
+  net = rounded(@net) / divisor
+  error = rounded(@variance).sqrt() / divisor
+  Finding {
+    gross: rounded(@gross),
+    background: rounded(@background) / divisor,
+    net,
+    error,
+    rate: net * sample_rate / usable_samples,
+    rate_error: error * sample_rate / usable_samples,
+    pairs: rounded(@pairs) / divisor / usable_samples,
+    verdict: @verdict(),
+  }
+}
+
+// No figure reaches 2^300, and a float only overflows at 2^1024.
+fn rounded(n: Integer) -> F64 { n.to_float() else F64.infinity() }

@@ -1,0 +1,116 @@
+import ./evidence { Verdict }
+import ./spectrum { Count, max_count }
+
+// One usable second, in 400 bins of 10 eV.
+fn drain_of(count_in: fn(Int) -> Count) -> Spectrum {
+  bins = List.filled_by(400, count_in)
+  Spectrum { bins, ev_per_bin: 10, pair_time: 15, usable_samples: 40_000_000 }
+}
+
+fn peaks(counts: [(Int, Count)]) -> Spectrum {
+  var drain = drain_of(_ => 0)
+  for (bin, count) in counts { drain.bins[bin] = count }
+  drain
+}
+
+fn findings(drain: Spectrum, energies: [(Int, Int)]) -> List<Finding> fails Refusal {
+  report(drain, 40e6, 4, energies.map(((from_ev, until_ev)) => Line { from_ev, until_ev }))
+}
+
+test "a peak on a flat background is found" {
+  drain = drain_of(bin => if 148 <= bin <= 151 { 600 } else { 100 })
+  line = findings(Spectrum { ..drain, usable_samples: 20_000_000 }, [(1475, 1520)])[0]
+  expect (line.gross, line.background, line.net, line.rate) == (2400.0, 400.0, 2000.0, 4000.0)
+  expect line.error.to_fixed(3) == "50.990" and line.rate_error.to_fixed(3) == "101.980"
+  expect line.pairs == 0.15 and line.verdict == :found
+}
+
+test "a listed neighbor stays out of a sloping background, and an unlisted one biases it" {
+  drain = drain_of(bin => 10 * bin + if 104 <= bin <= 109 { 1000 } else { 0 })
+  both = findings(drain, [(1040, 1100), (1000, 1040)])
+  expect (both[0].gross, both[0].background, both[0].net) == (12_390.0, 6390.0, 6000.0)
+  expect both[0].error.to_fixed(3) == "132.877" and both[0].verdict == :found
+  expect (both[1].gross, both[1].net) == (4060.0, 0.0)
+  expect both[1].error.to_fixed(3) == "80.087" and both[1].verdict == :not_found
+
+  alone = findings(drain, [(1000, 1040)])[0]
+  expect (alone.background, alone.net, alone.rate) == (6060.0, -2000.0, -2000.0)
+  expect alone.error.to_fixed(3) == "84.202" and alone.verdict == :not_found
+}
+
+test "a peak that pairs could explain is doubtful" {
+  (silver, verdict) = each((600, Verdict.doubtful), (2500, :doubtful), (2600, :found))
+  drain = peaks([(52, 10_000), (148, 80_000), (200, 300), (262, 500), (296, silver)])
+  lines = findings(drain, [(1460, 1500), (1980, 2020), (2600, 2640), (2940, 2980)])
+  expect lines.map(line => line.net) == [80_000.0, 300.0, 500.0, F64(silver)]
+  expect lines.map(line => line.pairs) == [0.0, 600.0, 0.0, 2400.0]
+  expect lines.map(line => line.verdict) == [:found, :doubtful, :found, verdict]
+}
+
+test "pairs in a flank don't make the allowance negative" {
+  line = findings(peaks([(49, 80_000), (101, 9)]), [(1000, 1040)])[0]
+  expect line.pairs == 0.0 and line.verdict == :not_found
+}
+
+test "a net has to be more than three errors" {
+  nine = findings(peaks([(101, 9)]), [(1000, 1040)])[0]
+  expect (nine.net, nine.error) == (9.0, 3.0) and nine.verdict == :not_found
+  expect findings(peaks([(101, 10)]), [(1000, 1040)])[0].verdict == :found
+
+  empty = findings(peaks([]), [(1000, 1040)])[0]
+  figures = [empty.gross, empty.background, empty.net, empty.error, empty.rate, empty.rate_error]
+  expect figures.all(figure => figure == 0.0) and empty.pairs == 0.0 and empty.verdict == :not_found
+}
+
+// The pairs are 2^60 - 3 * 2^30, and a float can't tell a net of 2^60 from one more.
+test "one count decides a verdict, however large the peak" {
+  (extra, verdict) = each((0, Verdict.doubtful), (1, :found))
+  drain = peaks([(50, 1 << 30), (100, (1 << 60) + extra)])
+  scaled = Spectrum { ..drain, pair_time: (1 << 30) - 3, usable_samples: 1 << 30 }
+  expect findings(scaled, [(1000, 1040)])[0].verdict == verdict
+}
+
+test "the fullest bins cancel exactly" {
+  drain = Spectrum { ..drain_of(bin => max_count - 7 * bin), usable_samples: each(1, max_count) }
+  for line in findings(drain, [(1000, 1030), (1030, 1100), (1110, 3000)]) {
+    expect line.net == 0.0 and line.pairs.is_finite() and line.verdict == :not_found
+  }
+}
+
+// Each number is out of range until the ones before it have been refused.
+test "a report is refused for the first thing that's wrong" {
+  var drain = Spectrum { bins: [], ev_per_bin: 0, pair_time: 0 }
+  line = Line { from_ev: 500, until_ev: 500 }
+  expect report(drain, 0.0, 0, []) fails Refusal { reason: :sample_rate, line: none }
+  expect report(drain, 1.0, 0, []) fails Refusal { reason: :flank_size, line: none }
+  expect report(drain, 1.0, 1, []) fails Refusal { reason: :line_count, line: none }
+  expect report(drain, 1.0, 1, [line]) fails Refusal { reason: :ev_per_bin, line: none }
+  drain.ev_per_bin = 1
+  expect report(drain, 1.0, 1, [line]) fails Refusal { reason: :bin_count, line: none }
+  drain.bins = [0]
+  expect report(drain, 1.0, 1, [line]) fails Refusal { reason: :pair_time, line: none }
+  drain.pair_time = 1
+  expect report(drain, 1.0, 1, [line]) fails Refusal { reason: :no_usable_time, line: none }
+  drain.usable_samples = 1
+  expect report(drain, 1.0, 1, [line]) fails Refusal { reason: :empty_window, line: 0 }
+}
+
+test "each number is accepted up to its limit, and no further" {
+  drain = Spectrum { ..peaks([]), bins: List.filled(2200, 0), ev_per_bin: 1_000_000 }
+  lines = List.filled_by(129, n => Line {
+    from_ev: (1024 + n) * 1_000_000,
+    until_ev: (1025 + n) * 1_000_000,
+  })
+
+  expect report(drain, 1e10, 1024, lines[..128]).size == 128
+  expect report(drain, 1.0, 1025, lines[..128]) fails Refusal { reason: :flank_size, .. }
+  expect report(drain, 1.0, 1, lines) fails Refusal { reason: :line_count, .. }
+  for rate in [0.999, 1e10 + 1.0, -1.0, F64.nan(), F64.infinity()] {
+    expect report(drain, rate, 1, lines[..1]) fails Refusal { reason: :sample_rate, .. }
+  }
+
+  wide = Spectrum { ..drain, ev_per_bin: 1_000_001 }
+  long = Spectrum { ..drain, bins: List.filled((1 << 20) + 1, 0) }
+  expect report(wide, 1.0, 1, lines[..1]) fails Refusal { reason: :ev_per_bin, .. }
+  expect report(long, 1.0, 1, lines[..1]) fails Refusal { reason: :bin_count, .. }
+}
