@@ -3,6 +3,7 @@
 #include <stdio.h>
 #include <stdlib.h>
 #include <string.h>
+#include <time.h>
 
 #include "detector.h"
 
@@ -148,10 +149,110 @@ static void test_a_long_run(void) {
   xray_drop_Counter(&counter);
 }
 
+static void test_drains_are_added_and_left_as_they_were(void) {
+  int64_t bins[] = {1, 2};
+  xray_Spectrum half = {.bins = {bins, 2, 0}, .ev_per_bin = 10, .samples = 1LL << 61, .pair_time = 15};
+  xray_SpectrumOrBadSum full = xray_Spectrum_plus(&half, &half);
+  EXPECT(full.kind == xray_SpectrumOrBadSum_ok && full.ok.samples == 1LL << 62);
+
+  xray_Spectrum one = half;
+  one.samples = 1;
+  xray_SpectrumOrBadSum over = xray_Spectrum_plus(&full.ok, &one);
+  EXPECT(over.kind == xray_SpectrumOrBadSum_failed && over.failed == xray_BadSum_too_large);
+  EXPECT(full.ok.samples == 1LL << 62 && full.ok.bins.data[1] == 4 && bins[1] == 2);
+  xray_drop_Spectrum(&full.ok);
+}
+
+static void test_a_refused_report_says_why(void) {
+  static int64_t bins[400];
+  xray_Spectrum s = {.bins = {bins, 400, 0}, .usable_samples = 1};
+  const xray_Line windows[] = {{30, 60}, {500, 500}};
+  xray_LineSlice listed = {windows, 2};
+  EXPECT(xray_report(&s, SAMPLE_RATE, 4, listed).failed.reason == xray_BadReport_ev_per_bin);
+  s.ev_per_bin = 10;
+  EXPECT(xray_report(&s, SAMPLE_RATE, 4, listed).failed.reason == xray_BadReport_pair_time);
+  s.pair_time = 15;
+
+  xray_FindingListOrRefusal report = xray_report(&s, SAMPLE_RATE, 4, listed);
+  EXPECT(report.kind == xray_FindingListOrRefusal_failed);
+  EXPECT(report.failed.reason == xray_BadReport_empty_window);
+  EXPECT(report.failed.line.is_some && report.failed.line.value == 1);
+  xray_Text message = xray_Refusal_message(&report.failed);
+  EXPECT(message.size > 8 && memcmp(message.data, "lines[1]", 8) == 0);
+  xray_drop_Text(&message);
+}
+
+// Oxygen and aluminium pair up to look like phosphorus, and aluminium by itself like silver.
+static void test_pairs_on_an_aluminium_pad_are_not_found(void) {
+  const Line pad[] = {{"O", 525, 10000}, {"Al", 1487, 80000}, {"Cl", 2622, 500},
+                      {"P", 2013, 0},    {"Ag", 2984, 0},     {"Fe", 6404, 0}};
+  const xray_Verdict verdicts[] = {xray_Verdict_found,    xray_Verdict_found,
+                                   xray_Verdict_found,    xray_Verdict_doubtful,
+                                   xray_Verdict_doubtful, xray_Verdict_not_found};
+  Detector detector = {.lines = pad, .line_count = 3, .beam = 1, .leakage = 0.1};
+  xray_Counter counter = new_counter(&detector_settings);
+  feed(&counter, &detector, 2000);
+  xray_Counter_end_stream(&counter);
+  xray_Spectrum s = drain(&counter, 2000 * BLOCK);
+
+  xray_Line windows[6];
+  for (int i = 0; i < 6; i++) windows[i] = (xray_Line){pad[i].ev - 110, pad[i].ev + 110};
+  xray_FindingListOrRefusal report = xray_report(&s, SAMPLE_RATE, 8, (xray_LineSlice){windows, 6});
+  EXPECT(report.kind == xray_FindingListOrRefusal_ok && report.ok.size == 6);
+  for (int i = 0; i < 6; i++) {
+    xray_Finding line = report.ok.data[i];
+    double truth = pad[i].per_second;
+    printf("%-2s: %7.1f/s +- %5.1f, with a net of %.0f and pairs of %.0f\n", pad[i].name, line.rate,
+           line.rate_error, line.net, line.pairs);
+    EXPECT(line.verdict == verdicts[i]);
+    if (truth > 0) EXPECT(fabs(line.rate - truth) <= 0.01 * truth + 4 * line.rate_error);
+  }
+
+  xray_drop_FindingList(&report.ok);
+  xray_drop_Spectrum(&s);
+  xray_drop_Counter(&counter);
+}
+
+// Reports on 128 evenly spaced lines in the largest histogram, which is flat.
+static void check_flat_report(int64_t count, int64_t first_ev, int64_t spacing, int64_t width) {
+  static int64_t bins[1 << 20];
+  for (int bin = 0; bin < 1 << 20; bin++) bins[bin] = count;
+  xray_Spectrum s = {
+    .bins = {bins, 1 << 20, 0}, .ev_per_bin = 1, .usable_samples = 1LL << 61, .pair_time = 15,
+  };
+  xray_Line windows[128];
+  for (int n = 0; n < 128; n++) {
+    windows[n] = (xray_Line){first_ev + spacing * n, first_ev + spacing * n + width};
+  }
+
+  clock_t start = clock();
+  xray_FindingListOrRefusal report = xray_report(&s, SAMPLE_RATE, 1024, (xray_LineSlice){windows, 128});
+  double seconds = (double)(clock() - start) / CLOCKS_PER_SEC;
+  printf("128 lines of %d bins: %.2f s\n", (int)width, seconds);
+  EXPECT(report.kind == xray_FindingListOrRefusal_ok && report.ok.size == 128 && seconds < 10);
+  for (int n = 0; n < 128; n++) {
+    xray_Finding line = report.ok.data[n];
+    EXPECT(line.gross == (double)count * width && line.net == 0 && line.pairs == 0);
+    EXPECT(line.verdict == xray_Verdict_not_found);
+  }
+  xray_drop_FindingList(&report.ok);
+}
+
+static void test_the_largest_reports(void) {
+  check_flat_report(1LL << 40, 2000, 8000, 7990);
+
+  // This is the slowest kind. Every edge is near the top, and each flank has up to 127 gaps.
+  check_flat_report(1LL << 62, (1 << 20) - 2000, 4, 1);
+}
+
 int main(void) {
   test_rates_and_energies_hold_at_any_count_rate();
   test_the_baseline_follows_a_changing_leakage();
   test_a_bad_setting_is_reported();
   test_the_largest_settings();
   test_a_long_run();
+  test_drains_are_added_and_left_as_they_were();
+  test_a_refused_report_says_why();
+  test_pairs_on_an_aluminium_pad_are_not_found();
+  test_the_largest_reports();
 }
