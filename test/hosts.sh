@@ -15,6 +15,11 @@ dist/demo > dist/demo.txt
 # Both runs find the chlorine's 2,000 X-rays a second, to within 5%.
 test "$(awk '$1 == "Cl" && 1900 < $4 && $4 < 2100' dist/demo.txt | wc -l)" -eq 2
 
+# Both reports find the two contaminants, and nothing else. Pairs make manganese doubtful.
+found=$(awk '$NF == "found" && $(NF - 1) != "not" { printf "%s ", $1 }' dist/demo.txt)
+test "$found" = "chlorine copper chlorine copper "
+grep -q '^manganese .* doubtful$' dist/demo.txt
+
 build tests
 dist/tests
 

@@ -1,5 +1,6 @@
 // Looks at a cracked stainless steel part with a weak beam and then a strong one. The strong beam
-// loses about half its X-rays to pile-up, and the usable time makes up for that.
+// loses about half its X-rays to pile-up, and the usable time makes up for that. Each run ends with
+// a report on which lines are really there.
 #include <inttypes.h>
 #include <stdio.h>
 #include <stdlib.h>
@@ -12,6 +13,14 @@ static const Line specimen[] = {
   {"Fe", 6404, 16000}, {"Fe Kb", 7058, 2000}, {"Cu", 8048, 1000},
 };
 enum { LINES = sizeof specimen / sizeof *specimen, BLOCK = 40000 };
+
+// What the lab looks for. There's no manganese or nickel, but an oxygen X-ray and a chromium one
+// add up to about manganese's energy.
+static const struct {
+  const char *name;
+  int64_t ev;
+} suspects[] = {{"chlorine", 2622}, {"manganese", 5899}, {"nickel", 7478}, {"copper", 8048}};
+enum { SUSPECTS = sizeof suspects / sizeof *suspects };
 
 static xray_Spectrum acquire(double nanoamps, double seconds) {
   xray_CounterOrBadSetting made = xray_Counter_new(&detector_settings);
@@ -53,6 +62,36 @@ static void draw(const xray_Spectrum *spectrum) {
   printf("%-25s%-25s%-25s\n", "0 keV", "3 keV", "6 keV");
 }
 
+static void print_findings(const xray_Spectrum *spectrum) {
+  // A narrower window would leave copper's tails in its flanks, and make it read low.
+  xray_Line lines[SUSPECTS];
+  for (int i = 0; i < SUSPECTS; i++) {
+    lines[i] = (xray_Line){suspects[i].ev - 180, suspects[i].ev + 180};
+  }
+
+  xray_LineSlice listed = {lines, SUSPECTS};
+  xray_FindingListOrRefusal made = xray_report(spectrum, SAMPLE_RATE, 8, listed);
+  if (made.kind == xray_FindingListOrRefusal_failed) {
+    xray_Text message = xray_Refusal_message(&made.failed);
+    fprintf(stderr, "%.*s\n", (int)message.size, message.data);
+    exit(1);
+  }
+
+  const char *verdicts[] = {
+    [xray_Verdict_not_found] = "not found",
+    [xray_Verdict_doubtful] = "doubtful",
+    [xray_Verdict_found] = "found",
+  };
+  printf("suspect    gross  background      net  error   pairs  per usable second  verdict\n");
+  for (int i = 0; i < SUSPECTS; i++) {
+    xray_Finding f = made.ok.data[i];
+    printf("%-9s %6.0f %11.1f %8.1f %6.1f %7.1f %9.1f +- %5.1f  %s\n", suspects[i].name, f.gross,
+           f.background, f.net, f.error, f.pairs, f.rate, f.rate_error, verdicts[f.verdict]);
+  }
+  putchar('\n');
+  xray_drop_FindingList(&made.ok);
+}
+
 static void report(double nanoamps, double seconds) {
   xray_Spectrum s = acquire(nanoamps, seconds);
   double usable_seconds = s.usable_samples / SAMPLE_RATE;
@@ -68,6 +107,7 @@ static void report(double nanoamps, double seconds) {
            counts / usable_seconds / nanoamps);
   }
   putchar('\n');
+  print_findings(&s);
   xray_drop_Spectrum(&s);
 }
 
