@@ -3,6 +3,7 @@
 
 import ./src/proofs/follows { replay_is_right }
 import ./src/recording { Entry }
+import ./src/spectrum { Spectrum }
 import ./xray { Counter }
 
 // Rule 1. The tally has each detected pulse once, but for the last few, which are still waiting.
@@ -64,4 +65,11 @@ pub proof fn binned_pulses_are_unspoiled(counter: Counter, entry: Entry, time: I
 pub proof fn pushes_and_drains_make_no_difference(a: Counter, b: Counter) {
   require a.recording() == b.recording()
   claim a.tally() == b.tally() and a.waiting() == b.waiting()
+}
+
+// Rule 10. Any order of adding can be reached by swapping and regrouping, and neither changes the
+// sum, or whether there is one.
+pub proof fn drains_add_in_any_order(a: Spectrum, b: Spectrum, c: Spectrum) {
+  claim if a.plus(b) returns sum { b.plus(a) == sum }
+  claim if a.plus(b) returns first and first.plus(c) returns sum { a.plus(b.plus(c)) == sum }
 }

@@ -160,15 +160,59 @@ pub table BadSum | rule: Str {
 // Says what the drains have to be.
 export fn BadSum.message(self) -> Str { @rule }
 
+// Every pulse is in one bin or one rejection count, and every sample is usable or unusable.
+pub spec fn Spectrum.adds_up(self) -> Bool {
+  @detected == @entered() and @samples == @usable_samples + @unusable_samples
+}
+
+spec fn Spectrum.fits_with(self, other: Spectrum) -> Bool {
+  (every bin in 0..min(@bins.size, other.bins.size) { @bins[bin] + other.bins[bin] <= 1 << 62 })
+    and (every why: Reason { @rejected.count(why) + other.rejected.count(why) <= 1 << 62 })
+    and @detected + other.detected <= 1 << 62
+    and @samples + other.samples <= 1 << 62
+    and @usable_samples + other.usable_samples <= 1 << 62
+    and @unusable_samples + other.unusable_samples <= 1 << 62
+}
+
+spec fn Spectrum.is_shaped_like(self, other: Spectrum) -> Bool {
+  @ev_per_bin == other.ev_per_bin
+    and @bins.size == other.bins.size
+    and @pair_time == other.pair_time
+}
+
+spec fn Spectrum.is_sum_of(self, a: Spectrum, b: Spectrum) -> Bool {
+  @is_shaped_like(a)
+    and @is_shaped_like(b)
+    and (every bin in 0..@bins.size { @bins[bin] == a.bins[bin] + b.bins[bin] })
+    and (every why: Reason {
+      @rejected.count(why) == a.rejected.count(why) + b.rejected.count(why)
+    })
+    and @detected == a.detected + b.detected
+    and @samples == a.samples + b.samples
+    and @usable_samples == a.usable_samples + b.usable_samples
+    and @unusable_samples == a.unusable_samples + b.unusable_samples
+}
+
 // Returns a new drain with the sum of each count, and leaves these two as they were. They may be
 // the same one.
 export fn Spectrum.plus(self, other: Spectrum) -> Spectrum fails BadSum {
+  claim succeeds == (@is_shaped_like(other) and @fits_with(other))
+  claim if succeeds { result.is_sum_of(self, other) }
+  claim if succeeds and @adds_up() and other.adds_up() { result.adds_up() }
+
   if @ev_per_bin != other.ev_per_bin { fail :ev_per_bin }
   if @bins.size != other.bins.size { fail :bin_count }
   if @pair_time != other.pair_time { fail :pair_time }
 
   var bins = copy @bins
-  for bin in 0..bins.size { bins[bin] = add_counts(@bins[bin], other.bins[bin]) }
+  for bin in 0..@bins.size {
+    invariant bins.size == @bins.size
+    invariant every done in 0..bin { bins[done] == @bins[done] + other.bins[done] }
+    invariant bins[..bin].sum() == @bins[..bin].sum() + other.bins[..bin].sum()
+
+    bins[bin] = add_counts(@bins[bin], other.bins[bin])
+  }
+
   Spectrum {
     bins,
     ev_per_bin: @ev_per_bin,
