@@ -4,7 +4,8 @@
 // that's on the edge, or leave a net where a huge background should cancel.
 
 import big { Integer }
-import ./pairs { PairSpectrum }
+import ./figures { Figures, divisor_of, figures_of, lower_weight, upper_weight }
+import ./pairs { PairSpectrum, count_in }
 import ./regions { Bin, Region }
 import ./spectrum { Count, Spectrum }
 
@@ -41,6 +42,14 @@ data Sums { below: Integer, window: Integer, above: Integer }
 data Weights { below: Int, above: Int, divisor: Int }
 
 fn Weights.new(region: Region) -> Weights {
+  proved require region.fits(1 << 20)
+  claim result.below == lower_weight(region) and result.above == upper_weight(region)
+  claim result.divisor == divisor_of(region)
+
+  proof figures.weights_from_sums(region)
+  proof sum_bounds(region.below, bin => bin, 0, 1 << 20)
+  proof sum_bounds(region.window, bin => bin, 0, 1 << 20)
+  proof sum_bounds(region.above, bin => bin, 0, 1 << 20)
   (below, window, above) = (region.below.sum(), region.window.sum(), region.above.sum())
   (flank_size, width) = (region.below.size, region.window.size)
   Weights {
@@ -78,7 +87,23 @@ pub type Evidence {
   usable_samples: Count,
 }
 
+pub spec fn Evidence.figures(self) -> Figures {
+  Figures {
+    gross: @gross.value(),
+    background: @background.value(),
+    net: @net.value(),
+    variance: @variance.value(),
+    pairs: @pairs.value(),
+    divisor: @divisor,
+    usable_samples: @usable_samples,
+  }
+}
+
 pub fn Evidence.new(drain: Spectrum, region: Region, edit pairs: PairSpectrum) -> Evidence {
+  proved require pairs.counts == drain.bins, region.fits(drain.bins.size)
+  claim result.figures() == figures_of(drain, region)
+  claim pairs.counts == old pairs.counts
+
   weights = Weights.new(region)
   counts = Sums {
     below: sum_of(drain.bins, region.below),
@@ -104,21 +129,28 @@ pub fn Evidence.new(drain: Spectrum, region: Region, edit pairs: PairSpectrum) -
 }
 
 fn sum_of(counts: [Count], bins: [Bin]) -> Integer {
+  proved require bins.size <= 1 << 20, every bin in bins { bin < counts.size }
+  claim result.value() == bins.sum(bin => count_in(counts, bin))
+
   Integer.from_i128(bins.sum(bin => i128(counts[bin])))
 }
 
 fn Evidence.verdict(self) -> Verdict {
-  net = @net.mul_int(@usable_samples)
+  claim result == @figures().verdict()
+
+  excess = @net.mul_int(@usable_samples).sub(@pairs)
   variance = @variance.mul_int(@usable_samples).mul_int(@usable_samples)
-  if is_over_three_errors(net.sub(@pairs), variance) { return :found }
-  if is_over_three_errors(net, variance) { :doubtful } else { :not_found }
+  if is_over_three_errors(excess, variance) { return :found }
+  if is_over_three_errors(@net, @variance) { :doubtful } else { :not_found }
 }
 
 fn is_over_three_errors(excess: Integer, variance: Integer) -> Bool {
-  not excess.negative and excess.mul(excess).compare(variance.mul_int(9)) > 0
+  excess.sign() > 0 and excess.mul(excess).compare(variance.mul_int(9)) > 0
 }
 
 pub fn Evidence.finding(self, sample_rate: F64) -> Finding {
+  claim result.verdict == @figures().verdict()
+
   (divisor, usable_samples) = (F64(@divisor), F64(@usable_samples))
   net = rounded(@net) / divisor
   error = rounded(@variance).sqrt() / divisor

@@ -1,0 +1,72 @@
+// What a line's figures ought to be, as plain sums over its bins. Only the proofs use this.
+
+import ./evidence { Verdict }
+import ./pairs { count_in, pairs_in }
+import ./regions { Region }
+import ./spectrum { Spectrum }
+
+// Each figure is a fraction, so these are their numerators. The background and the net are over the
+// divisor, the variance is over its square, and the pairs are over it and the usable samples.
+pub spec data Figures {
+  gross: Int,
+  background: Int,
+  net: Int,
+  variance: Int,
+  pairs: Int,
+  divisor: Int,
+  usable_samples: Int,
+}
+
+// With flanks of F bins whose numbers add up to L and U, and whose counts add up to A and B, the
+// straight line goes through (L / F, A / F) and (U / F, B / F). So its height at bin k is
+// (A * (U - F * k) + B * (F * k - L)) / (F * (U - L)).
+pub spec fn divisor_of(region: Region) -> Int {
+  region.below.size * (region.above.sum() - region.below.sum())
+}
+
+pub spec fn lower_weight(region: Region) -> Int {
+  region.window.sum(bin => region.above.sum() - region.below.size * bin)
+}
+
+pub spec fn upper_weight(region: Region) -> Int {
+  region.window.sum(bin => region.below.size * bin - region.below.sum())
+}
+
+// A line's net in any spectrum, times the divisor.
+pub spec fn net_of(region: Region, height: fn(Int) -> Int) -> Int {
+  divisor_of(region) * region.window.sum(bin => height(bin))
+    - lower_weight(region) * region.below.sum(bin => height(bin))
+    - upper_weight(region) * region.above.sum(bin => height(bin))
+}
+
+pub spec fn figures_of(drain: Spectrum, region: Region) -> Figures {
+  (a, b, divisor) = (lower_weight(region), upper_weight(region), divisor_of(region))
+  gross = region.window.sum(bin => count_in(drain.bins, bin))
+  below = region.below.sum(bin => count_in(drain.bins, bin))
+  above = region.above.sum(bin => count_in(drain.bins, bin))
+  Figures {
+    gross,
+    background: a * below + b * above,
+    net: net_of(region, bin => count_in(drain.bins, bin)),
+    variance: divisor * divisor * gross + a * a * below + b * b * above,
+    pairs: max(net_of(region, bin => pairs_in(drain.bins, bin)), 0) * drain.pair_time,
+    divisor,
+    usable_samples: drain.usable_samples,
+  }
+}
+
+// Both sides of each comparison are squared, so that there's no root to take.
+pub spec fn Figures.verdict(self) -> Verdict {
+  excess = @net * @usable_samples - @pairs
+  if excess > 0 and excess * excess > 9 * @variance * @usable_samples * @usable_samples {
+    return :found
+  }
+
+  if @net > 0 and @net * @net > 9 * @variance { :doubtful } else { :not_found }
+}
+
+pub proof fn weights_from_sums(region: Region) {
+  spec (flank_size, width) = (region.below.size, region.window.size)
+  claim lower_weight(region) == width * region.above.sum() - flank_size * region.window.sum()
+  claim upper_weight(region) == flank_size * region.window.sum() - width * region.below.sum()
+}
