@@ -1,8 +1,15 @@
 // NOTES.md's rules, for any counter, whatever calls it has been through. They're about its tally,
-// which `Counter.drain` is proved to return, and use the terms of src/recording.stet.
+// which `Counter.drain` is proved to return, and use the terms of src/recording.stet. The rules for
+// a report come last, in the terms of the claims on `report`.
 
+import ./src/evidence { Evidence, Finding }
+import ./src/figures { figures_of }
+import ./src/pairs { count_in, pairs_in }
+import ./src/proofs/explained
 import ./src/proofs/follows { replay_is_right }
 import ./src/recording { Entry }
+import ./src/regions { Line, Region, Scale }
+import ./src/report { is_finding, is_region, report, scale_of }
 import ./src/spectrum { Spectrum }
 import ./xray { Counter }
 
@@ -65,6 +72,89 @@ pub proof fn binned_pulses_are_unspoiled(counter: Counter, entry: Entry, time: I
 pub proof fn pushes_and_drains_make_no_difference(a: Counter, b: Counter) {
   require a.recording() == b.recording()
   claim a.tally() == b.tally() and a.waiting() == b.waiting()
+}
+
+// Rule 8. Take any straight line, and any share of the pair spectrum from none to all of it. If the
+// window's counts are no higher than their sum, and the flanks' no lower, the line isn't found.
+// `start`, `slope` and `share` are in units of 1 / `unit`, so they can be any fractions.
+pub proof fn explained_lines_are_not_found(
+  drain: Spectrum,
+  sample_rate: F64,
+  flank_size: Int,
+  lines: [Line],
+  at: Int,
+  region: Region,
+  start: Int,
+  slope: Int,
+  share: Int,
+  unit: Int,
+) {
+  require 0 <= at < lines.size, is_region(region, drain, lines, lines[at], flank_size)
+  require unit > 0, share >= 0, share * drain.usable_samples <= unit * drain.pair_time
+  require every bin in region.window {
+    unit * count_in(drain.bins, bin) <= start + slope * bin + share * pairs_in(drain.bins, bin)
+  }
+
+  require every bin in region.below + region.above {
+    unit * count_in(drain.bins, bin) >= start + slope * bin + share * pairs_in(drain.bins, bin)
+  }
+
+  claim if report(drain, sample_rate, flank_size, lines) returns findings {
+    findings[at].verdict != :found
+  }
+
+  explained.net_is_within_pairs(drain, region, start, slope, share, unit)
+}
+
+// Rule 9. A pulse is in one bin, and no bin is in a window twice, in two windows, or in a window
+// and any line's flank.
+pub proof fn no_bin_counts_twice(
+  drain: Spectrum,
+  sample_rate: F64,
+  flank_size: Int,
+  lines: [Line],
+  i: Int,
+  a: Region,
+  j: Int,
+  b: Region,
+) {
+  require report(drain, sample_rate, flank_size, lines) returns _
+  require 0 <= i < lines.size, is_region(a, drain, lines, lines[i], flank_size)
+  require 0 <= j < lines.size, is_region(b, drain, lines, lines[j], flank_size)
+
+  claim every at in 0..a.window.size {
+    every later in at + 1..a.window.size { a.window[at] < a.window[later] }
+  }
+
+  claim every bin in a.window { i == j or not b.window.has(bin) }
+  claim every bin in a.window { not b.below.has(bin) and not b.above.has(bin) }
+}
+
+// Rule 10. A line's finding is the same, to the last bit, wherever it's listed.
+pub proof fn lines_are_listed_in_any_order(
+  drain: Spectrum,
+  sample_rate: F64,
+  flank_size: Int,
+  a: [Line],
+  i: Int,
+  b: [Line],
+  j: Int,
+) {
+  require is_permutation(a, b), 0 <= i < a.size, 0 <= j < b.size, a[i] == b[j]
+  claim if report(drain, sample_rate, flank_size, a) returns first
+      and report(drain, sample_rate, flank_size, b) returns second {
+    identical(first[i], second[j])
+  }
+
+  prove every x: Evidence {
+    every y: Evidence {
+      if x.figures() == y.figures() { x == y }
+    }
+  } by {
+    x.equals_by_figures(y)
+  }
+
+  if scale_of(drain) is some(scale) { regions.free_bins_ignore_order(scale, a, b) }
 }
 
 // Rule 10. Any order of adding can be reached by swapping and regrouping, and neither changes the

@@ -99,6 +99,16 @@ pub spec fn Evidence.figures(self) -> Figures {
   }
 }
 
+pub proof fn Evidence.equals_by_figures(self, other: Evidence) {
+  claim if @figures() == other.figures() { self == other }
+
+  @gross.equals_by_value(other.gross)
+  @background.equals_by_value(other.background)
+  @net.equals_by_value(other.net)
+  @variance.equals_by_value(other.variance)
+  @pairs.equals_by_value(other.pairs)
+}
+
 pub fn Evidence.new(drain: Spectrum, region: Region, edit pairs: PairSpectrum) -> Evidence {
   proved require pairs.counts == drain.bins, region.fits(drain.bins.size)
   claim result.figures() == figures_of(drain, region)

@@ -63,3 +63,17 @@ proof fn line_splits_the_free_bins(
   filter_none(free[..split], bin => bin * scale.ev_per_bin >= line.until_ev)
   filter_all(free[split..], bin => bin * scale.ev_per_bin >= line.until_ev)
 }
+
+pub proof fn free_bins_ignore_order(scale: Scale, a: [Line], b: [Line]) {
+  require is_permutation(a, b)
+  claim scale.free(a) == scale.free(b)
+
+  prove every line in a { b.has(line) }
+  prove every line in b { a.has(line) }
+
+  filter_same(
+    range_list(0, scale.bin_count),
+    bin => not scale.is_listed(a, bin),
+    bin => not scale.is_listed(b, bin),
+  )
+}
