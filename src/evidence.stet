@@ -47,9 +47,6 @@ fn Weights.new(region: Region) -> Weights {
   claim result.divisor == divisor_of(region)
 
   proof figures.weights_from_sums(region)
-  proof sum_bounds(region.below, bin => bin, 0, 1 << 20)
-  proof sum_bounds(region.window, bin => bin, 0, 1 << 20)
-  proof sum_bounds(region.above, bin => bin, 0, 1 << 20)
   (below, window, above) = (region.below.sum(), region.window.sum(), region.above.sum())
   (flank_size, width) = (region.below.size, region.window.size)
   Weights {

@@ -45,10 +45,7 @@ pub fn PairSpectrum.new(counts: [Count]) -> PairSpectrum {
   claim result.counts == counts
 
   var totals = List<Total>(), total: i128 = 0
-  for bin, count in counts {
-    invariant totals.size == bin and 0 <= total <= bin << 62 and total == total_below(counts, bin)
-    invariant every done in 0..bin { totals[done] == total_below(counts, done + 1) }
-
+  for count in counts {
     total += count
     totals.push(total)
   }
@@ -63,7 +60,7 @@ pub fn PairSpectrum.sum(edit self, bins: [Bin]) -> Integer {
 
   var sum = Integer.from_int(0), end = 0
   for at, bin in bins {
-    invariant 0 <= end <= @counts.size and @counts == old @counts
+    // The sum lacks the end of the latest run, which is only added once the run is over.
     invariant sum.value() + pairs_below(@counts, end)
       == bins[..at].sum(done => pairs_in(@counts, done))
 

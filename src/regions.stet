@@ -104,15 +104,7 @@ pub fn find_regions(scale: Scale, lines: [Line], flank_size: FlankSize) -> List<
   free = free_bins(scale, lines)
   var regions = List<Region>()
   for at, line in lines {
-    invariant regions.size == at
-    invariant every done in lines[..at] { scale.has_flanks(lines, done, flank_size) }
-    invariant every done, region in regions {
-      region.is_of(scale, lines, lines[done], flank_size) and region.fits(scale.bin_count)
-    }
-
     (from, until) = (scale.bins_below(line.from_ev), scale.bins_below(line.until_ev))
-    prove scale.has_own_window(lines, at)
-    prove from < until
     proof free_is_rising(scale, lines)
     split = free.partition_point(bin => bin < from)
     proof line_splits_the_free_bins(scale, lines, line, from, until, split)
@@ -120,16 +112,11 @@ pub fn find_regions(scale: Scale, lines: [Line], flank_size: FlankSize) -> List<
       fail Refusal { reason: :short_flank, line: at }
     }
 
-    region = Region {
+    regions.push(Region {
       below: free[split - flank_size..split],
       window: List.filled_by(until - from, offset => from + offset),
       above: free[split..split + flank_size],
-    }
-
-    prove region.window == range_list(from, until)
-    prove region.is_of(scale, lines, line, flank_size)
-    prove region.fits(scale.bin_count)
-    regions.push(region)
+    })
   }
 
   regions
@@ -142,7 +129,6 @@ fn free_bins(scale: Scale, lines: [Line]) -> List<Bin> fails Refusal {
 
   var is_listed = List.filled(scale.bin_count, false)
   for at, line in lines {
-    invariant is_listed.size == scale.bin_count
     invariant every bin in 0..scale.bin_count {
       is_listed[bin] == scale.is_listed(lines[..at], bin)
     }
@@ -150,30 +136,15 @@ fn free_bins(scale: Scale, lines: [Line]) -> List<Bin> fails Refusal {
     invariant every done in 0..at { scale.has_own_window(lines, done) }
 
     (from, until) = (scale.bins_below(line.from_ev), scale.bins_below(line.until_ev))
-    prove every bin in 0..scale.bin_count { scale.is_in(line, bin) == (from <= bin < until) }
-    if until <= from {
-      prove not scale.has_own_window(lines, at)
-      fail Refusal { reason: :empty_window, line: at }
-    }
-
+    if until <= from { fail Refusal { reason: :empty_window, line: at } }
     for bin in from..until {
-      invariant is_listed.size == scale.bin_count
-      invariant every other in 0..scale.bin_count {
-        is_listed[other] == (from <= other < bin or scale.is_listed(lines[..at], other))
-      }
-
       invariant every other in from..bin { not scale.is_listed(lines[..at], other) }
 
-      if is_listed[bin] {
-        prove not scale.has_own_window(lines, at)
-        fail Refusal { reason: :shared_bin, line: at }
-      }
-
+      if is_listed[bin] { fail Refusal { reason: :shared_bin, line: at } }
       is_listed[bin] = true
     }
 
     prove scale.is_in(line, from)
-    prove scale.has_own_window(lines, at)
   }
 
   var free = List<Bin>()

@@ -74,16 +74,9 @@ export fn report(drain: Spectrum, sample_rate: F64, flank_size: Int, lines: [Lin
   var pairs = PairSpectrum.new(drain.bins), findings = List<Finding>()
   for at, region in regions {
     invariant pairs.counts == drain.bins and findings.size == at
-    invariant every done, finding in findings {
-      is_finding(finding, drain, regions[done], sample_rate)
-    }
 
-    evidence = Evidence.new(drain, region, edit pairs)
-    findings.push(evidence.finding(sample_rate))
-    prove is_finding(findings[at], drain, region, sample_rate)
+    findings.push(Evidence.new(drain, region, edit pairs).finding(sample_rate))
   }
-
-  prove every at, region in regions { is_region(region, drain, lines, lines[at], flank_size) }
 
   findings
 }

@@ -205,13 +205,7 @@ export fn Spectrum.plus(self, other: Spectrum) -> Spectrum fails BadSum {
   if @pair_time != other.pair_time { fail :pair_time }
 
   var bins = copy @bins
-  for bin in 0..@bins.size {
-    invariant bins.size == @bins.size
-    invariant every done in 0..bin { bins[done] == @bins[done] + other.bins[done] }
-    invariant bins[..bin].sum() == @bins[..bin].sum() + other.bins[..bin].sum()
-
-    bins[bin] = add_counts(@bins[bin], other.bins[bin])
-  }
+  for bin in 0..@bins.size { bins[bin] = add_counts(@bins[bin], other.bins[bin]) }
 
   Spectrum {
     bins,

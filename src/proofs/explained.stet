@@ -32,6 +32,8 @@ pub proof fn net_is_within_pairs(
   excess_adds_up(counts, region.below, start, slope, share, unit)
   excess_adds_up(counts, region.window, start, slope, share, unit)
   excess_adds_up(counts, region.above, start, slope, share, unit)
+
+  // The straight line cancels, so the excess's net is the counts' less the pairs'. It's at most 0.
   prove window <= 0 and below >= 0 and above >= 0
   prove divisor * window - a * below - b * above == unit * figures.net - share * pair_net
   prove divisor * window - a * below - b * above <= 0
@@ -85,7 +87,6 @@ proof fn weights_are_fair(region: Region, bin_count: Int) {
   spec (from, until) = (region.window[0], region.window[0] + region.window.size)
   weights_from_sums(region)
   sum_bounds(region.below, bin => bin, 0, from - 1)
-  sum_bounds(region.window, bin => bin, from, until)
   sum_bounds(region.above, bin => bin, until, bin_count)
 }
 
@@ -100,7 +101,4 @@ proof fn share_is_within_the_allowance(
   require unit > 0, share >= 0, usable >= 0, share * usable <= unit * pair_time
   require unit * net <= share * pair_net
   claim net * usable <= max(pair_net, 0) * pair_time
-
-  prove unit * net * usable <= share * usable * max(pair_net, 0)
-  prove unit * net * usable <= unit * pair_time * max(pair_net, 0)
 }

@@ -50,16 +50,9 @@ proof fn line_splits_the_free_bins(
   claim every at in split..free.size { until <= free[at] }
 
   window_is_a_range(scale, line, from, until, scale.bin_count)
-  free_is_rising(scale, lines)
-  prove every at in split..free.size { until <= free[at] } by {
-    prove not scale.is_in(line, free[at])
-  }
 
-  prove free == free[..split] + free[split..]
-  filter_join(free[..split], free[split..], bin => bin * scale.ev_per_bin < line.from_ev)
   filter_all(free[..split], bin => bin * scale.ev_per_bin < line.from_ev)
   filter_none(free[split..], bin => bin * scale.ev_per_bin < line.from_ev)
-  filter_join(free[..split], free[split..], bin => bin * scale.ev_per_bin >= line.until_ev)
   filter_none(free[..split], bin => bin * scale.ev_per_bin >= line.until_ev)
   filter_all(free[split..], bin => bin * scale.ev_per_bin >= line.until_ev)
 }
@@ -67,9 +60,6 @@ proof fn line_splits_the_free_bins(
 pub proof fn free_bins_ignore_order(scale: Scale, a: [Line], b: [Line]) {
   require is_permutation(a, b)
   claim scale.free(a) == scale.free(b)
-
-  prove every line in a { b.has(line) }
-  prove every line in b { a.has(line) }
 
   filter_same(
     range_list(0, scale.bin_count),
