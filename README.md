@@ -1,9 +1,9 @@
 # X-ray Pulse Counter
 
-A library, called from C, that turns an X-ray detector's raw samples into an energy spectrum. A fast filter finds each step in the voltage, and a slow one measures it against a baseline that carries on through resets. Pulses that overlap are rejected, and the time that was lost is counted, so runs at different count rates can be compared.
+A library, called from C, that turns an X-ray detector's raw samples into an energy spectrum. A fast filter finds each step in the voltage, and a slow one measures it against a baseline that carries on through resets. Pulses that overlap are rejected, and the time that was lost is counted, so runs at different count rates can be compared. A report then says which of the lines that you list are really there.
 
 ## Try it
-The demo counts a simulated detector with a weak beam and a strong one, and draws both spectra.
+The demo counts a simulated detector with a weak beam and a strong one, and draws both spectra and prints their reports.
 
 ```sh
 stet release xray.stet --lib c -o out
@@ -54,13 +54,77 @@ int main(void) {
 ```
 
 - **Push** any number of samples at a time. Use each counter from one thread at a time.
-- **Drain** whenever you like. You get what has been counted since the last drain, so drains can be added up.
+- **Drain** whenever you like. You get what has been counted since the last drain, and can add drains up, as below.
 - **End the stream** at the end of a run, and whenever the digitizer drops samples. Otherwise the jump could pass for an X-ray.
 - **Compare runs** by their counts per usable second.
 
 out/xray.h describes each setting and each reason for rejection. The *minimum spacing* is `slow_length + fast_length + 2 * rise_time - 3` samples, and two pulses are *too close* if they're detected less than that apart. So a longer slow filter gives sharper peaks and more pile-up. Be generous with `rise_time`, since a large step that takes longer can be rejected as two.
 
 One core of a recent Xeon counts 500 to 1,000 million samples a second, at up to a million X-rays a second. hosts/c/speed.c measures that, and is built as the demo is.
+
+## Add drains, and report on lines
+This adds two drains of an aluminium pad, and asks whether it has chlorine or silver on it.
+
+```c
+void look_for_contaminants(const xray_Spectrum *first, const xray_Spectrum *second) {
+  xray_SpectrumOrBadSum sum = xray_Spectrum_plus(first, second);
+  if (sum.kind == xray_SpectrumOrBadSum_failed) {
+    xray_Str message = xray_BadSum_message(sum.failed);
+    fprintf(stderr, "%.*s\n", (int)message.size, message.data);
+    return;
+  }
+
+  const char *names[] = {"Al", "Cl", "Ag"}, *verdicts[] = {"not found", "doubtful", "found"};
+  const xray_Line lines[] = {{1377, 1597}, {2512, 2732}, {2874, 3094}};  // eV
+  const double sample_rate = 40e6;
+  const int flank_size = 8;
+  xray_FindingListOrRefusal report =
+    xray_report(&sum.ok, sample_rate, flank_size, (xray_LineSlice){lines, 3});
+  xray_drop_Spectrum(&sum.ok);
+  if (report.kind == xray_FindingListOrRefusal_failed) {
+    xray_Text message = xray_Refusal_message(&report.failed);
+    fprintf(stderr, "%.*s\n", (int)message.size, message.data);
+    xray_drop_Text(&message);
+    return;
+  }
+
+  for (size_t i = 0; i < report.ok.size; i++) {
+    xray_Finding line = report.ok.data[i];
+    printf("%s: %.0f +- %.0f a second, with a net of %.0f and pairs of %.0f: %s\n", names[i],
+           line.rate, line.rate_error, line.net, line.pairs, verdicts[line.verdict]);
+  }
+  xray_drop_FindingList(&report.ok);
+}
+```
+
+At 90,000 X-rays a second, the silver peak is larger than the chlorine, but it's only pairs of aluminium X-rays:
+
+```text
+Al: 79463 +- 224 a second, with a net of 126265 and pairs of 0: found
+Cl: 516 +- 18 a second, with a net of 820 and pairs of 0: found
+Ag: 637 +- 20 a second, with a net of 1013 and pairs of 3641: doubtful
+```
+
+**Adding** makes a new drain, and leaves the two as they were. So to keep a running total, drop the old total and keep the new one. It's refused if their bin widths, bin counts or pair times differ, or a total would pass 2^62. A drain's *pair time* is `2 * (fast_length + rise_time) - 3` samples.
+
+**A report** takes 1 to 128 lines, in any order. A line's *window* is the bins that start at or above its first energy, and below its second. Its two *flanks* are the nearest `flank_size` bins on each side that are in no listed window.
+
+| Figure | What it is |
+|-|-|
+| `gross` | The window's counts |
+| `background` | The straight line through each flank's mean bin number and mean count, summed over the window. That's aA + bB, where A and B are the flanks' counts |
+| `net` | The gross less the background, which may be negative |
+| `error` | The square root of gross + a²A + b²B |
+| `rate`, `rate_error` | The net and the error per usable second |
+| `pairs` | How much of the net could be two X-rays that passed for one. It's the line's net in the spectrum of all pairs of counts, times the pair time over the usable samples, or 0 if that's negative. That's a generous allowance, so it isn't taken off the net or the rate |
+| `verdict` | *Found* if the net less the pairs is more than three errors, else *doubtful* if the net is, else *not found* |
+
+**A weaker beam settles a doubtful line.** With half the beam for twice the usable time, a real line has the same net, and pairs make half as much. A report is refused if a number is out of range, there's no usable time, a window is empty or shares a bin, or a line lacks two full flanks. The refusal gives the reason, and the line's position from 0. The slowest report, of 128 lines in 2^20 bins, takes about 3 seconds.
+
+A report has these limits:
+- Pairs assumes a steady rate. A beam that varies makes more of them, and so does adding a strong run to a weak one.
+- A curved background biases the net, and so does an unlisted peak in a flank. So list the neighbors of a line that you care about, and make each window wide enough for its peak's tails.
+- Overlapping lines aren't separated. Whatever is in a window counts toward its line.
 
 ## What it can't see
 - Two X-rays that begin fewer than `2 * (fast_length + rise_time) - 3` samples apart (15 above) may be detected as one, with up to the sum of their energies. With a million X-rays a second in one line, that makes a false peak at twice its energy, which is 4% of its size for iron and 18% for oxygen. The hidden X-ray can also make the next pulse read high.
@@ -91,9 +155,19 @@ The rest is proved only for a ramp of a whole number of counts a sample, with no
 
 The proofs stop at what the fast filter can detect. They say nothing of a step or a fall below its thresholds, and they take `rise_time` and `recovery_time` on trust.
 
+For adding and reporting, on any drains and lines, src/regions.stet and src/figures.stet say what the answer ought to be, and proved.stet draws the rules:
+- Adding sums every count, and is refused just when it's said to be above. If both drains' pulses and samples add up, so do the sum's. The order of adding makes no difference.
+- A report is refused just when it's said to be above. Otherwise each line has the window and flanks above, and the verdict that its exact figures give, with no rounding.
+- A line isn't found if some straight line, plus some share of the pairs from none to all, is at least its count in each bin of its window, and at most its count in each bin of its flanks.
+- No bin is in two windows, or in both a window and a flank.
+- A line's figures are the same to the last bit, in whatever order the lines are listed.
+- Neither call overflows or reads out of range.
+
 ## What's only tested
 When several reasons are true of a pulse, which one it's counted under is only tested. That's compared exactly with a plain model, as all the other counts are, on random streams and with filters of up to 2,100 samples.
 
 So is all that depends on noise or chance, including that counts per usable second don't depend on the count rate. hosts/c/tests.c, which test/hosts.sh runs, counts a simulated detector at 30,000 to 1,000,000 X-rays a second. Each peak has to stay within 2 eV of its true energy, and its counts per usable second within counting error of the true rate, less the loss to resets above. Its two lines are well above the threshold. The percentages under "What it can't see" were measured on that detector, and no test keeps them. The library hasn't been tried on a real detector.
 
-At run time, the process is aborted if `polarity` is neither of its two values, if a counter is pushed more than 2^62 samples in all, or if there's no memory for a new counter or a drain.
+A report's last step, from exact sums to the floating-point figures and rates, is only tested. So is which reason and line a refusal gives. Reports are compared with a slow model on random spectra, to a billionth of each figure's largest term. That the allowance covers a detector's real pairs is tested on a simulated aluminium pad.
+
+At run time, the process is aborted if `polarity` is neither of its two values, if a counter is pushed more than 2^62 samples in all, if a drain that you filled in yourself has a count that's negative or over 2^62, or if there's no memory for a new counter, a drain, a sum or a report.
