@@ -12,17 +12,19 @@
 9. No pulse counts toward two lines' gross, or toward both a gross and a background.
 10. A line's figures are the same however the run was pushed and drained, and in whatever order the drains are added or the lines listed.
 11. No drained or added counts abort an addition or a report, short of running out of memory.
+12. No pulse that's past the start limit enters the histogram.
+13. Every pulse that isn't past the start limit is counted just where it would be with no limit.
 
 ## Other rules
 ### Counting
 - Samples are signed 16-bit, at a steady rate, from a preamplifier whose voltage ramps one way and is reset the other way. Steps that decay aren't corrected for.
-- A sample is usable if an X-ray that was due to be measured on it would have been.
+- A sample is usable if an X-ray that was due to be measured on it would have been. So it's unusable if that X-ray would have been past the start limit, which keeps rule 6 true.
 - In rules 4 and 5, a reset is a fall that the fast filter sees drop by `reset_threshold`, which takes 25 counts a sample with README.md's settings. It may have begun on any sample that the filter was then looking at. A slower fall is part of the ramp, so it's the caller's job to set the threshold well below what a reset does.
 - Pulses are still measured while the baseline catches up with a new slope. The caller chooses between that pace and noise with `baseline_readings`.
 - Rule 6 is to about 1%, for lines from 0.5 to 8 keV at up to a million X-rays a second on the simulated detector, unless a false peak lands on them. Counts aren't corrected for the large X-rays that are lost to resets, for pairs that pass for one pulse, or for the ramp's effect on a line near the threshold.
 - A bad `polarity` aborts the program, as any bad enum from C does, unless the call is inside `xray_TRY`.
 - A pulse that's being measured when a drain comes goes into the next drain, both as detected and as a bin or a rejection, so that each drain adds up by itself.
-- A pulse with several reasons for rejection is counted under the first of these: the latest reset, clipped sample or start of a stream before it, a pulse before it, whatever comes first while it waits, and an unknown baseline.
+- A pulse with several reasons for rejection is counted under the first of these: the latest reset, clipped sample or start of a stream before it, a pulse before it, whatever comes first while it waits, an unknown baseline, and the start limit.
 - Ringing after a reset that crosses the threshold is detected as pulses, and rejected under `reset`, or under `clipped` if the voltage has clipped since.
 - A sample that's both part of a reset and clipped counts as a reset.
 - A stream begins as if a reset had just ended, so its first `recovery_time` is unusable. Nothing is detected until the fast filter has filled.
@@ -30,9 +32,15 @@
 - The thresholds apply to the fast filter as it is, with no baseline taken off. A ramp lowers the pulse threshold by its slope times `fast_length + rise_time - 1`.
 - Time is judged when a pulse would be measured, which is one minimum spacing and `fast_length` after it arrives. A reset, a clipped sample or the end of the stream rejects it until then. So a pulse's unusable time may be split between two drains.
 
+### The start limit
+- It's optional, and may be any signed 16-bit value. A caller that leaves it out has no limit.
+- A pulse's starting voltage is the one sample `fast_length + rise_time - 1` before the one on which it's detected. The pulse is past the limit if that's above the limit, or below it with falling polarity. An equal one isn't, and where the step ends makes no difference.
+- Such a pulse is counted as `past_limit` if it would otherwise have entered a bin, or been below or above range. It still piles up with its neighbors.
+- The baseline is still read while the voltage is past the limit, as rule 13 needs.
+
 ### Adding drains
 - A drain carries its pair time, which is `2 * (fast_length + rise_time) - 3` samples.
-- Adding two drains sums every count, samples included, into a new drain. Neither is changed, so a drain can be added to itself.
+- Adding two drains sums every count, samples included, into a new drain. Neither is changed, so a drain can be added to itself. Their start limits may differ.
 - It's refused for the first of these: their bin widths differ, their bin counts differ, their pair times differ, or any one total would pass 2^62.
 
 ### Reporting lines
