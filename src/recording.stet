@@ -102,7 +102,7 @@ pub spec fn Recording.is_spoiled(self, time: Int, reason: Reason) -> Bool {
     :warm_up => not @baseline(due).is_known()
       or any near in first..=time { @is_upset(near, reason) }
     :cut_off => any end in @ends { time < end <= due }
-    :below_range | :above_range => false
+    :below_range | :above_range | :past_limit => false
   }
 }
 

@@ -8,7 +8,15 @@ pub const max_count = 1 << 62
 pub type Count = Int where 0 <= it <= max_count
 
 // Why a pulse didn't enter the histogram.
-pub type Reason = pile_up | reset | clipped | warm_up | cut_off | below_range | above_range
+pub type Reason =
+  | pile_up
+  | reset
+  | clipped
+  | warm_up
+  | cut_off
+  | below_range
+  | above_range
+  | past_limit
 
 // How many pulses were rejected for each reason. A pulse is counted under one reason only.
 pub data Rejected {
@@ -32,6 +40,9 @@ pub data Rejected {
 
   // The pulse was measured, and its energy was past the last bin.
   above_range: Count = 0,
+
+  // The pulse could have been measured, but its starting voltage was past the start limit.
+  past_limit: Count = 0,
 }
 
 // What was counted between two drains.
@@ -56,7 +67,7 @@ pub data Spectrum {
 }
 
 pub spec fn Rejected.total(self) -> Int {
-  @pile_up + @reset + @clipped + @warm_up + @cut_off + @below_range + @above_range
+  @pile_up + @reset + @clipped + @warm_up + @cut_off + @below_range + @above_range + @past_limit
 }
 
 // How many pulses have entered a bin or a rejection count.
@@ -74,6 +85,7 @@ pub spec fn Rejected.count(self, reason: Reason) -> Int {
     :cut_off => @cut_off
     :below_range => @below_range
     :above_range => @above_range
+    :past_limit => @past_limit
   }
 }
 
@@ -125,6 +137,7 @@ pub fn Rejected.add(edit self, reason: Reason) {
     :cut_off => @cut_off += 1
     :below_range => @below_range += 1
     :above_range => @above_range += 1
+    :past_limit => @past_limit += 1
   }
 }
 
@@ -228,6 +241,7 @@ fn Rejected.plus(self, other: Rejected) -> Rejected fails BadSum {
     cut_off: add_counts(@cut_off, other.cut_off),
     below_range: add_counts(@below_range, other.below_range),
     above_range: add_counts(@above_range, other.above_range),
+    past_limit: add_counts(@past_limit, other.past_limit),
   }
 }
 

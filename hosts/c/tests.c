@@ -37,7 +37,7 @@ static xray_Spectrum drain(xray_Counter *counter, int64_t samples_pushed) {
   xray_Spectrum s = xray_Counter_drain(counter);
   xray_Rejected r = s.rejected;
   int64_t pulses = r.pile_up + r.reset + r.clipped + r.warm_up + r.cut_off;
-  pulses += r.below_range + r.above_range;
+  pulses += r.below_range + r.above_range + r.past_limit;
   for (size_t bin = 0; bin < s.bins.size; bin++) pulses += s.bins.data[bin];
 
   EXPECT(pulses == s.detected);
