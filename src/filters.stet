@@ -270,3 +270,16 @@ pub fn Filters.slow(self, at: Size) -> i32 {
   proof difference_is_sum(@sums, before_end - @plan.slow_length, before_end, @wave, @origin())
   after -% before
 }
+
+// Whether a pulse that's due to be measured on `at` started past the limit.
+pub fn Filters.is_past_limit(self, at: Size) -> Bool {
+  require at < @block_size
+  claim result == @wave.is_past_limit(@block_start() + at - @wave.delay())
+
+  limit = @plan.start_limit else return false
+  highest = if @plan.polarity is :rising { i32(limit) } else { -i32(limit) }
+
+  // Its starting voltage is the last sample before the slow filter's gap.
+  start = @start + at - (@plan.fast_span() - 1) - @plan.min_spacing()
+  @sums[start] -% @sums[start - 1] > highest
+}

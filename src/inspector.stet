@@ -250,11 +250,15 @@ inline fn Inspector.account(
   due = pulse.time + @plan.wait_time() - 1
   if pulse.is_waiting and due < until {
     if @baseline.level() is some(level) {
-      reading = filters.slow(due - block_start)
-      @counts.add_measured(@plan, reading, level)
-      spec fate = fate_of(@plan, reading - level)
-      @entries = proof_only(@entries + [Entry { time: pulse.time, fate }])
-      pulse.is_waiting = false
+      if filters.is_past_limit(due - block_start) {
+        pulse.reject(:past_limit, edit @counts, edit @entries)
+      } else {
+        reading = filters.slow(due - block_start)
+        @counts.add_measured(@plan, reading, level)
+        spec fate = fate_of(@plan, reading - level)
+        @entries = proof_only(@entries + [Entry { time: pulse.time, fate }])
+        pulse.is_waiting = false
+      }
     } else {
       pulse.reject(:warm_up, edit @counts, edit @entries)
     }

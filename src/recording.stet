@@ -70,7 +70,7 @@ pub spec fn Recording.baseline(self, time: Int) -> Mean {
 
 // A pulse that's detected at this time is measured.
 pub spec fn Recording.is_measurable(self, time: Int) -> Bool {
-  @is_clear(time) and @baseline(time + @wave.delay()).is_known()
+  @is_clear(time) and @baseline(time + @wave.delay()).is_known() and not @wave.is_past_limit(time)
 }
 
 // Where it's counted then.
@@ -102,7 +102,8 @@ pub spec fn Recording.is_spoiled(self, time: Int, reason: Reason) -> Bool {
     :warm_up => not @baseline(due).is_known()
       or any near in first..=time { @is_upset(near, reason) }
     :cut_off => any end in @ends { time < end <= due }
-    :below_range | :above_range | :past_limit => false
+    :past_limit => @wave.is_past_limit(time) and @is_clear(time) and @baseline(due).is_known()
+    :below_range | :above_range => false
   }
 }
 

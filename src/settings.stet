@@ -42,6 +42,11 @@ pub data Settings {
 
   // How many bins the histogram has, from 1 to 2^20.
   bin_count: Int,
+
+  // A pulse is rejected if it starts above this voltage, or below it with falling polarity. That's
+  // judged by the sample fast_length + rise_time - 1 before its detection. Leave it out for no
+  // limit.
+  start_limit: i16? = none,
 }
 
 // The setting that was refused.
@@ -86,6 +91,7 @@ pub data Plan {
   micro_ev_per_count: Gain,
   ev_per_bin: BinWidth,
   bin_count: BinCount,
+  start_limit: i16?,
 } where fast_length < slow_length
 
 // Every setting is in the range that its comment gives.
@@ -118,6 +124,7 @@ pub spec fn Plan.settings(self) -> Settings {
     micro_ev_per_count: @micro_ev_per_count,
     ev_per_bin: @ev_per_bin,
     bin_count: @bin_count,
+    start_limit: @start_limit,
   }
 }
 
@@ -145,6 +152,7 @@ pub fn Plan.new(settings: Settings) -> Plan fails BadSetting {
     micro_ev_per_count: Gain.of(settings.micro_ev_per_count) else fail :micro_ev_per_count,
     ev_per_bin: BinWidth.of(settings.ev_per_bin) else fail :ev_per_bin,
     bin_count: BinCount.of(settings.bin_count) else fail :bin_count,
+    start_limit: settings.start_limit,
   }
 }
 

@@ -52,6 +52,14 @@ pub spec fn Waveform.rise_from(self, time: Int) -> Int {
 
 pub spec fn Waveform.rise_until(self, time: Int) -> Int { time + @plan.rise_time - 1 }
 
+// Its starting voltage is past the start limit.
+pub spec fn Waveform.is_past_limit(self, time: Int) -> Bool {
+  limit = @plan.start_limit else return false
+  start = time - (@plan.fast_length + @plan.rise_time - 1)
+  sample = @samples.get(start) else 0
+  if @plan.polarity is :rising { sample > limit } else { sample < limit }
+}
+
 // It's measured on each side of that, from `slow_from` up to `slow_until`.
 pub spec fn Waveform.slow_from(self, time: Int) -> Int { @rise_from(time) - @plan.slow_length }
 pub spec fn Waveform.slow_until(self, time: Int) -> Int { @rise_until(time) + @plan.slow_length }

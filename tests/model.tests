@@ -69,6 +69,13 @@ fn Model.obstacle(self, time: Int) -> Reason? {
   none
 }
 
+// Whether a pulse at `time` starts past the limit.
+fn Model.is_past_limit(self, time: Int) -> Bool {
+  limit = @settings.start_limit else return false
+  voltage = @points[time - (@settings.fast_length + @settings.rise_time - 1)].voltage
+  if @settings.polarity is :rising { voltage > limit } else { -voltage < limit }
+}
+
 // Goes through the recording, and tries on each sample the pulse that's due then, real or imagined.
 fn Model.spectrum(self) -> Spectrum {
   s = @settings
@@ -93,6 +100,8 @@ fn Model.spectrum(self) -> Spectrum {
       }
     } else if not is_ready {
       reasons.push(:warm_up)
+    } else if @is_past_limit(time) {
+      reasons.push(:past_limit)
     } else {
       micro_ev = ((@reading(time) - baseline) * s.micro_ev_per_count).floor_div(s.slow_length)
       bin = micro_ev.floor_div(1_000_000).floor_div(s.ev_per_bin)
@@ -112,6 +121,7 @@ fn Model.spectrum(self) -> Spectrum {
     cut_off: reasons.count(reason => reason is :cut_off),
     below_range: reasons.count(reason => reason is :below_range),
     above_range: reasons.count(reason => reason is :above_range),
+    past_limit: reasons.count(reason => reason is :past_limit),
   }
 
   out
@@ -122,7 +132,7 @@ fn numbers(spectrum: Spectrum) -> List<Int> {
   r = spectrum.rejected
   var all: List<Int> = [spectrum.detected, spectrum.samples, spectrum.usable_samples]
   all.extend([spectrum.unusable_samples, r.pile_up, r.reset, r.clipped, r.warm_up, r.cut_off])
-  all.extend([r.below_range, r.above_range])
+  all.extend([r.below_range, r.above_range, r.past_limit])
   for pulses in spectrum.bins { all.push(pulses) }
   all
 }
@@ -136,7 +146,7 @@ fn drain_into(edit totals: List<Int>, edit counter: Counter) {
 // Pushes the streams in random pieces, with random drains, and returns the counts.
 fn compare(settings: Settings, streams: [List<i16>], edit rng: random.Rng) -> Spectrum {
   var model = Model { settings }, counter = Counter.new(settings)
-  var totals = List.filled(11 + settings.bin_count, 0)
+  var totals = List.filled(12 + settings.bin_count, 0)
   for stream, samples in streams {
     model.add_stream(samples, stream)
 
@@ -206,15 +216,20 @@ test "the counter agrees with the model, whatever the settings" (
   }
 
   _ = compare(settings, streams, edit rng)
+
+  // The limit is one of the samples, so that some equal it.
+  _ = compare(Settings { ..settings, start_limit: rng.choice(streams[0]) }, streams, edit rng)
 }
 
 test "the counter agrees with the model on samples that no detector would give" (
   streams: List<List<i16>>,
+  start_limit: i16,
   seed: u32,
 ) {
   var rng = random.new(seed)
   shortest = Settings { ..narrow, rise_time: 1, fast_length: 1, slow_length: 2, recovery_time: 0 }
   _ = compare(shortest, streams, edit rng)
+  _ = compare(Settings { ..shortest, start_limit }, streams, edit rng)
 }
 
 // Holds each sample of a recording for `factor` samples, with fresh noise.
@@ -236,6 +251,9 @@ test "the counter agrees with the model when its filters are longer than a group
 
   spectrum = compare(settings, streams, edit rng)
   expect spectrum.bins.sum() > 0 and spectrum.rejected.pile_up > 0 and spectrum.rejected.reset > 0
+
+  limited = compare(Settings { ..settings, start_limit: 0 }, streams, edit rng)
+  expect limited.bins.sum() > 0 and limited.rejected.past_limit > 0
 }
 
 test "the counter agrees with the model on a long recording that meets every outcome" {
@@ -244,5 +262,8 @@ test "the counter agrees with the model on a long recording that meets every out
   for _ in 0..30 { streams.push(recording(300, :rising, edit rng)) }
 
   counted = numbers(compare(narrow, streams, edit rng))
-  expect counted[..11].all(n => n > 0) and counted[11..].sum() > 100
+  expect counted[..11].all(n => n > 0) and counted[12..].sum() > 100
+
+  limited = numbers(compare(Settings { ..narrow, start_limit: 2000 }, streams, edit rng))
+  expect limited[..12].all(n => n > 0) and limited[12..].sum() > 100
 }

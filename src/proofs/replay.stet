@@ -91,6 +91,7 @@ pub spec fn State.note(self, wave: Waveform) -> State {
 // The entry for a waiting pulse that's due.
 pub spec fn State.measure(self, wave: Waveform, time: Int) -> Entry {
   if not @mean.is_known() { return Entry { time, fate: :rejected(:warm_up) } }
+  if wave.is_past_limit(time) { return Entry { time, fate: :rejected(:past_limit) } }
   Entry { time, fate: fate_of(wave.plan, wave.slow(time) - @mean.level()) }
 }
 
