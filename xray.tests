@@ -463,3 +463,11 @@ test "a start limit counts the same a sample at a time, and its drains add to th
     and both.bins[150] == 10
     and both.rejected == Rejected { past_limit: 2 }
 }
+
+test "time is unusable just where a pulse would have been past the start limit" {
+  expect count(List.filled(20_000, i16(1001)), limited()).usable_samples == 0
+
+  length = each(0, 1, 63, 5000)
+  samples = staircase(26_000, [(0, 1000), (20_000, 1), (20_000 + length, -1)])
+  expect count(samples, limited()).usable_samples == count(samples, typical).usable_samples - length
+}

@@ -276,10 +276,35 @@ pub fn Filters.is_past_limit(self, at: Size) -> Bool {
   require at < @block_size
   claim result == @wave.is_past_limit(@block_start() + at - @wave.delay())
 
-  limit = @plan.start_limit else return false
-  highest = if @plan.polarity is :rising { i32(limit) } else { -i32(limit) }
-
-  // Its starting voltage is the last sample before the slow filter's gap.
-  start = @start + at - (@plan.fast_span() - 1) - @plan.min_spacing()
+  highest = highest_start(@plan) else return false
+  start = @start + at - start_lag(@plan)
   @sums[start] -% @sums[start - 1] > highest
+}
+
+// How many of the samples from `from` up to `until` that's true of.
+pub inline fn Filters.count_past_limit(self, from: Size, until: Size) -> Int {
+  require from <= until <= @block_size
+  claim result == @wave.due_past_limit(@block_start() + from, @block_start() + until)
+
+  highest = highest_start(@plan) else return 0
+  first = @start + from - start_lag(@plan)
+  count_above(@sums[first - 1..first + until - from], highest)
+}
+
+// The start limit, negated as the sums are if steps fall.
+fn highest_start(plan: Plan) -> i32? {
+  limit = try plan.start_limit
+  if plan.polarity is :rising { i32(limit) } else { -i32(limit) }
+}
+
+// How long before a pulse is due it starts. That's on the last sample before the slow filter's gap.
+fn start_lag(plan: Plan) -> Size { plan.fast_span() - 1 + plan.min_spacing() }
+
+// Counts the samples that are above `highest`, given their running sums and the one before them.
+simd fn count_above(sums: [i32], highest: i32) -> Int {
+  require 1 <= sums.size <= max_block + 1
+
+  var count = i32(0)
+  for at in 1..sums.size { count += i32(sums[at] -% sums[at - 1] > highest) }
+  count
 }

@@ -280,7 +280,8 @@ inline fn Inspector.account(
   @now = until
 }
 
-// Reads the baseline on a stretch of clear samples, and returns how many of them it was known for.
+// Reads the baseline on a stretch of clear samples, and returns how many of them are usable. It's
+// read past the start limit too, so that the limit changes no pulse's energy.
 inline fn follow_baseline(
   edit baseline: Baseline,
   quiet_before: Count,
@@ -308,7 +309,13 @@ inline fn follow_baseline(
     invariant skips.quiet_stretch(filters.wave, first, quiet_before, from, min(time, until))
       == skips.Stretch {
         mean: baseline.mean(),
-        usable: if baseline.mean().is_known() { min(time, until) - usable_from } else { 0 },
+        usable: if baseline.mean().is_known() {
+          min(time, until)
+            - usable_from
+            - filters.wave.due_past_limit(usable_from, min(time, until))
+        } else {
+          0
+        },
       }
 
     if baseline.level() is none { usable_from = time + 1 }
@@ -316,7 +323,8 @@ inline fn follow_baseline(
     proof skips.no_reading(filters.wave, first, quiet_before, from, time + 1, time + spacing, until)
   }
 
-  if baseline.level() is none { 0 } else { until - usable_from }
+  if baseline.level() is none { return 0 }
+  until - usable_from - filters.count_past_limit(usable_from - block_start, until - block_start)
 }
 
 // The next sample won't follow on from the last one. Its voltage may be anywhere, and it may come

@@ -81,6 +81,11 @@ pub spec fn Waveform.spacing(self) -> Int {
 // How many samples after its detection a pulse is measured.
 pub spec fn Waveform.delay(self) -> Int { @spacing() + @plan.fast_length - 1 }
 
+// On how many of these samples a pulse that was due would have started past the limit.
+pub spec fn Waveform.due_past_limit(self, from: Int, until: Int) -> Int {
+  range_list(from, until).count(due => @is_past_limit(due - @delay()))
+}
+
 pub spec fn Waveform.followed_by(self, samples: [i16]) -> Waveform {
   Waveform { plan: @plan, samples: @samples + samples }
 }

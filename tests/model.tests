@@ -92,7 +92,7 @@ fn Model.spectrum(self) -> Spectrum {
     if @obstacle(time) is some(reason) {
       if is_real { reasons.push(reason) }
     } else if not is_real {
-      out.usable_samples += Int(is_ready)
+      out.usable_samples += Int(is_ready and not @is_past_limit(time))
       quiet += 1
       if quiet % @spacing() == 0 {
         total += @reading(time) - if is_ready { baseline } else { 0 }

@@ -113,7 +113,7 @@ pub spec fn State.tick(self, wave: Waveform) -> State {
     next.latest.is_waiting = false
     next.entries = @entries + [@measure(wave, time)]
   } else if @is_quiet(wave, @now) {
-    next.usable += Int(@mean.is_known())
+    next.usable += Int(@mean.is_known() and not wave.is_past_limit(time))
     next.quiet_samples += 1
     if next.quiet_samples % wave.spacing() == 0 { next.mean = @mean.plus(wave.slow(time)) }
   }

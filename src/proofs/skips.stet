@@ -81,7 +81,7 @@ pub spec fn quiet_stretch(
   if until <= from { return Stretch { mean: first, usable: 0 } }
   last = until - 1
   var stretch = quiet_stretch(wave, first, quiet_before, from, last)
-  stretch.usable += Int(stretch.mean.is_known())
+  stretch.usable += Int(stretch.mean.is_known() and not wave.is_past_limit(last - wave.delay()))
   if (quiet_before + until - from) % wave.spacing() == 0 {
     stretch.mean = stretch.mean.plus(wave.slow(last - wave.delay()))
   }
@@ -105,7 +105,8 @@ pub proof fn no_reading(
     (quiet_before + next + 1 - from) % wave.spacing() == 0
 
   spec (before, end) = (quiet_stretch(wave, first, quiet_before, from, middle), min(next, until))
-  spec usable = before.usable + if before.mean.is_known() { end - middle } else { 0 }
+  spec within_limit = end - middle - wave.due_past_limit(middle, end)
+  spec usable = before.usable + if before.mean.is_known() { within_limit } else { 0 }
   claim quiet_stretch(wave, first, quiet_before, from, end) == Stretch { mean: before.mean, usable }
 
   decreases until - middle
