@@ -88,10 +88,14 @@ void detector_read(Detector *d, int16_t *samples, size_t size) {
   }
 }
 
-int64_t counts_near(const xray_Spectrum *spectrum, double ev) {
+int64_t counts_within(const xray_Spectrum *spectrum, double ev, double reach) {
   int64_t counts = 0;
   for (size_t bin = 0; bin < spectrum->bins.size; bin++) {
-    if (fabs((bin + 0.5) * spectrum->ev_per_bin - ev) < 250) counts += spectrum->bins.data[bin];
+    if (fabs((bin + 0.5) * spectrum->ev_per_bin - ev) < reach) counts += spectrum->bins.data[bin];
   }
   return counts;
+}
+
+int64_t counts_near(const xray_Spectrum *spectrum, double ev) {
+  return counts_within(spectrum, ev, 250);
 }

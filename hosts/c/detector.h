@@ -37,7 +37,10 @@ extern const xray_Settings detector_settings;
 
 void detector_read(Detector *detector, int16_t *samples, size_t size);
 
-// Adds up the bins within 250 eV of a line.
+// Adds up the bins within `reach` eV of a line.
+int64_t counts_within(const xray_Spectrum *spectrum, double ev, double reach);
+
+// The same within 250 eV.
 int64_t counts_near(const xray_Spectrum *spectrum, double ev);
 
 #endif

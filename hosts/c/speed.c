@@ -7,9 +7,10 @@
 
 enum { SIZE = 4000000, PASSES = 20 };
 static int16_t samples[SIZE];
+static xray_Settings settings;
 
 static void time_pushes(const char *what, size_t push_size) {
-  xray_CounterOrBadSetting made = xray_Counter_new(&detector_settings);
+  xray_CounterOrBadSetting made = xray_Counter_new(&settings);
   if (made.kind != xray_CounterOrBadSetting_ok) abort();
 
   clock_t start = clock();
@@ -32,6 +33,7 @@ static void record(double per_second) {
 }
 
 int main(void) {
+  settings = detector_settings;
   record(1e4);
   time_pushes("10,000 X-rays a second", 40000);
   record(1e5);
@@ -45,4 +47,11 @@ int main(void) {
   time_pushes("every sample clipped", 40000);
   for (size_t at = 0; at < SIZE; at++) samples[at] = (int16_t)(rand() % 60000 - 30000);
   time_pushes("full-scale noise", 40000);
+
+  // A start limit is tested on every quiet sample.
+  settings.start_limit = (xray_I16OrNone){.is_some = true, .value = 26000};
+  record(1e4);
+  time_pushes("10,000, with a limit", 40000);
+  record(1e6);
+  time_pushes("1,000,000, with a limit", 40000);
 }

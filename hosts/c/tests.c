@@ -101,6 +101,58 @@ static void test_the_baseline_follows_a_changing_leakage(void) {
   xray_drop_Counter(&counter);
 }
 
+static const Line alloy[] = {{"Al", 1487, 0.5}, {"Mo", 17480, 0.5}};
+
+static xray_Spectrum count_alloy(double per_second, int blocks, xray_I16OrNone start_limit) {
+  xray_Settings settings = detector_settings;
+  settings.start_limit = start_limit;
+  Detector detector = {.lines = alloy, .line_count = 2, .beam = per_second, .leakage = 0.1};
+  xray_Counter counter = new_counter(&settings);
+  feed(&counter, &detector, blocks);
+  xray_Counter_end_stream(&counter);
+  xray_Spectrum s = drain(&counter, (int64_t)blocks * BLOCK);
+  xray_drop_Counter(&counter);
+  return s;
+}
+
+// Molybdenum's counts as a share of aluminium's, in five seconds.
+static double molybdenum_share(xray_I16OrNone start_limit) {
+  xray_Spectrum s = count_alloy(1e5, 5000, start_limit);
+  double share = (double)counts_within(&s, 17480, 400) / counts_within(&s, 1487, 400);
+  EXPECT((s.rejected.past_limit > 0) == start_limit.is_some);
+  xray_drop_Spectrum(&s);
+  return share;
+}
+
+static void test_a_start_limit_keeps_large_xrays_from_reading_low(void) {
+  double without = molybdenum_share(detector_settings.start_limit);
+  double with = molybdenum_share((xray_I16OrNone){.is_some = true, .value = 26000});
+  printf("Mo has %.3f of Al's counts, and %.3f with a start limit\n", without, with);
+  EXPECT(0.93 <= without && without <= 0.96);
+  EXPECT(0.985 <= with && with <= 1.015);
+}
+
+// Each line has its true rate to four standard deviations, with no allowance for resets.
+static void test_rates_hold_however_much_of_the_ramp_is_given_up(void) {
+  const double rates[] = {1e5, 1e6};
+  const int16_t limits[] = {26000, 0, -20000};
+  for (int i = 0; i < 2; i++) {
+    for (int j = 0; j < 3; j++) {
+      xray_I16OrNone limit = {.is_some = true, .value = limits[j]};
+      xray_Spectrum s = count_alloy(rates[i], 3000, limit);
+      printf("%8.0f/s, limit %6d:", rates[i], limits[j]);
+      for (const Line *line = alloy; line < alloy + 2; line++) {
+        double expected = rates[i] * line->per_second * s.usable_samples / SAMPLE_RATE;
+        double counts = counts_within(&s, line->ev, 400);
+        printf("  %s has %.3f of its counts.", line->name, counts / expected);
+        EXPECT(expected > 10000 && fabs(counts - expected) < 4 * sqrt(expected));
+      }
+      putchar('\n');
+      xray_drop_Spectrum(&s);
+    }
+  }
+}
+
 static void test_a_bad_setting_is_reported(void) {
   xray_Settings settings = detector_settings;
   settings.slow_length = settings.fast_length;
@@ -110,13 +162,14 @@ static void test_a_bad_setting_is_reported(void) {
 }
 
 // A step of 60,000 counts, in one push, with every length and scale at its limit.
-static void test_the_largest_settings(void) {
+static void check_the_largest_settings(xray_I16OrNone start_limit, bool is_past) {
   xray_Settings settings = {
     .polarity = xray_Polarity_falling,
     .rise_time = 16384, .fast_length = 16383, .slow_length = 16384,
     .pulse_threshold = 60000, .reset_threshold = 65535, .recovery_time = 0,
     .clip_low = INT16_MIN, .clip_high = INT16_MAX, .baseline_readings = 2,
     .micro_ev_per_count = 1000000000, .ev_per_bin = 1000000, .bin_count = 1 << 20,
+    .start_limit = start_limit,
   };
   static int16_t samples[1000000];
   for (int at = 0; at < 1000000; at++) samples[at] = at < 600000 ? 30000 : -30000;
@@ -125,9 +178,16 @@ static void test_the_largest_settings(void) {
   xray_Counter_push(&counter, (xray_I16Slice){NULL, 0});
   xray_Counter_push(&counter, (xray_I16Slice){samples, 1000000});
   xray_Spectrum s = drain(&counter, 1000000);
-  EXPECT(s.detected == 1 && s.bins.size == 1 << 20 && s.bins.data[60] == 1);
+  EXPECT(s.detected == 1 && s.bins.size == 1 << 20 && s.bins.data[60] == !is_past);
+  EXPECT(s.rejected.past_limit == is_past && (s.usable_samples == 0) == is_past);
   xray_drop_Spectrum(&s);
   xray_drop_Counter(&counter);
+}
+
+static void test_the_largest_settings(void) {
+  check_the_largest_settings((xray_I16OrNone){.is_some = false}, false);
+  check_the_largest_settings((xray_I16OrNone){.is_some = true, .value = 30000}, false);
+  check_the_largest_settings((xray_I16OrNone){.is_some = true, .value = 30001}, true);
 }
 
 // The longest recovery is 2^32 samples, so this also takes the counts past 32 bits.
@@ -248,6 +308,8 @@ static void test_the_largest_reports(void) {
 int main(void) {
   test_rates_and_energies_hold_at_any_count_rate();
   test_the_baseline_follows_a_changing_leakage();
+  test_a_start_limit_keeps_large_xrays_from_reading_low();
+  test_rates_hold_however_much_of_the_ramp_is_given_up();
   test_a_bad_setting_is_reported();
   test_the_largest_settings();
   test_a_long_run();
