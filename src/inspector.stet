@@ -321,6 +321,7 @@ inline fn follow_baseline(
     if baseline.level() is none { usable_from = time + 1 }
     baseline.add(filters.slow(time - block_start))
     proof skips.no_reading(filters.wave, first, quiet_before, from, time + 1, time + spacing, until)
+    proof skips.past_limit_adds_up(filters.wave, usable_from, time + 1, min(time + spacing, until))
   }
 
   if baseline.level() is none { return 0 }

@@ -89,6 +89,12 @@ pub spec fn quiet_stretch(
   stretch
 }
 
+pub proof fn past_limit_adds_up(wave: Waveform, from: Int, middle: Int, until: Int) {
+  require from <= middle <= until
+  claim wave.due_past_limit(from, middle) + wave.due_past_limit(middle, until)
+    == wave.due_past_limit(from, until)
+}
+
 // The mean stays as it is from `middle` until the next reading.
 pub proof fn no_reading(
   wave: Waveform,
