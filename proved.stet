@@ -7,6 +7,7 @@ import ./src/figures { figures_of }
 import ./src/pairs { count_in, pairs_in }
 import ./src/proofs/explained
 import ./src/proofs/follows { replay_is_right }
+import ./src/proofs/limit
 import ./src/recording { Entry }
 import ./src/regions { Line, Region, Scale }
 import ./src/report { is_finding, is_region, report, scale_of }
@@ -72,6 +73,36 @@ pub proof fn binned_pulses_are_unspoiled(counter: Counter, entry: Entry, time: I
 pub proof fn pushes_and_drains_make_no_difference(a: Counter, b: Counter) {
   require a.recording() == b.recording()
   claim a.tally() == b.tally() and a.waiting() == b.waiting()
+}
+
+// Rule 12, in terms of the samples themselves.
+pub proof fn binned_pulses_start_within_the_limit(counter: Counter, entry: Entry) {
+  spec (samples, plan) = (counter.recording().wave.samples, counter.recording().wave.plan)
+  spec start = entry.time - (plan.fast_length + plan.rise_time - 1)
+
+  require counter.tally().entries.has(entry), entry.fate is :binned(_)
+
+  claim 0 <= start < samples.size
+  claim if plan.start_limit is some(voltage) {
+    if plan.polarity is :rising { samples[start] <= voltage } else { samples[start] >= voltage }
+  }
+
+  pulses_and_time_are_judged_alike(counter)
+  each_pulse_is_counted_once(counter)
+  prove counter.tally().entries.map(counted => counted.time).has(entry.time)
+}
+
+// Rule 13. The same pulses are counted with a limit as with none, and each goes to the same place,
+// unless it's past the limit and would have been measured.
+pub proof fn a_limit_moves_only_pulses_past_it(counter: Counter, unlimited: Counter) {
+  spec recording = counter.recording()
+
+  require unlimited.recording() == recording.without_limit()
+
+  claim counter.tally().entries == unlimited.tally().entries.map(entry => recording.limited(entry))
+  claim counter.waiting() == unlimited.waiting()
+
+  limit.replays_agree(recording, recording.wave.samples.size)
 }
 
 // Rule 8. Take any straight line, and any share of the pair spectrum from none to all of it. If the

@@ -2,6 +2,7 @@
 // code to, and it says nothing of pushes or drains.
 
 import ./baseline { Mean }
+import ./settings { Plan }
 import ./spectrum { Fate, Reason, fate_of }
 import ./waveform { Waveform }
 
@@ -119,6 +120,17 @@ pub spec fn Recording.is_right(self, entry: Entry) -> Bool {
     } else {
       entry.fate is :rejected(reason) and @is_spoiled(entry.time, reason)
     }
+}
+
+pub spec fn Recording.without_limit(self) -> Recording {
+  Recording { ..self, wave: Waveform { ..@wave, plan: Plan { ..@wave.plan, start_limit: none } } }
+}
+
+// What the start limit makes of a pulse, given where it would have gone with none.
+pub spec fn Recording.limited(self, entry: Entry) -> Entry {
+  was_measured = entry.fate is :binned(_) | :rejected(:below_range) | :rejected(:above_range)
+  if not (was_measured and @wave.is_past_limit(entry.time)) { return entry }
+  Entry { time: entry.time, fate: :rejected(:past_limit) }
 }
 
 // When each pulse before `until` was detected, in order.
