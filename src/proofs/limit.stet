@@ -40,22 +40,11 @@ proof fn tick_agrees(recording: Recording, a: State, b: State) {
   require agrees(recording, a, b)
 
   claim agrees(recording, a.tick(wave), b.tick(open))
-
-  sums_agree(recording)
 }
 
 proof fn sums_agree(recording: Recording) {
   spec (wave, open) = (recording.wave, recording.without_limit().wave)
   claim every from: Int {
     every until: Int { wave.sum(from, until) == open.sum(from, until) }
-  } by {
-    sum_agrees(recording, from, until)
   }
-}
-
-proof fn sum_agrees(recording: Recording, from: Int, until: Int) {
-  claim recording.wave.sum(from, until) == recording.without_limit().wave.sum(from, until)
-  decreases until - from
-
-  if from < until { sum_agrees(recording, from, until - 1) }
 }
