@@ -21,7 +21,7 @@
 - A sample is usable if an X-ray that was due to be measured on it would have been. So it's unusable if that X-ray would have been past the start limit, which keeps rule 6 true.
 - In rules 4 and 5, a reset is a fall that the fast filter sees drop by `reset_threshold`, which takes 25 counts a sample with README.md's settings. It may have begun on any sample that the filter was then looking at. A slower fall is part of the ramp, so it's the caller's job to set the threshold well below what a reset does.
 - Pulses are still measured while the baseline catches up with a new slope. The caller chooses between that pace and noise with `baseline_readings`.
-- Rule 6 is to about 1%, for lines from 0.5 to 8 keV at up to a million X-rays a second on the simulated detector, unless a false peak lands on them. Counts aren't corrected for the large X-rays that are lost to resets, for pairs that pass for one pulse, or for the ramp's effect on a line near the threshold.
+- Rule 6 is to about 1%, for lines from 0.5 to 8 keV at up to a million X-rays a second on the simulated detector, unless a false peak lands on them. Counts aren't corrected for the large X-rays that are lost to resets, which a start limit can avoid, for pairs that pass for one pulse, or for the ramp's effect on a line near the threshold.
 - A bad `polarity` aborts the program, as any bad enum from C does, unless the call is inside `xray_TRY`.
 - A pulse that's being measured when a drain comes goes into the next drain, both as detected and as a bin or a rejection, so that each drain adds up by itself.
 - A pulse with several reasons for rejection is counted under the first of these: the latest reset, clipped sample or start of a stream before it, a pulse before it, whatever comes first while it waits, an unknown baseline, and the start limit.

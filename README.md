@@ -60,7 +60,20 @@ int main(void) {
 
 out/xray.h describes each setting and each reason for rejection. The *minimum spacing* is `slow_length + fast_length + 2 * rise_time - 3` samples, and two pulses are *too close* if they're detected less than that apart. So a longer slow filter gives sharper peaks and more pile-up. Be generous with `rise_time`, since a large step that takes longer can be rejected as two.
 
-One core of a recent Xeon counts 500 to 1,000 million samples a second, at up to a million X-rays a second. hosts/c/speed.c measures that, and is built as the demo is.
+One core of a recent Xeon counts 500 to 1,000 million samples a second, at up to a million X-rays a second. A start limit takes about a tenth off that. hosts/c/speed.c measures both, and is built as the demo is.
+
+## Give up the top of the ramp
+An X-ray that sets off a reset is lost, and a large one is likelier to, so a specimen's make-up reads wrong. The *start limit* gives up the top of the ramp, where only small X-rays survive. There's no limit if your initializer leaves it out.
+
+```c
+settings.start_limit = (xray_I16OrNone){.is_some = true, .value = 26000};
+```
+
+**Choose a limit that's short of where the reset begins, by more than the step of the largest X-ray that you want to compare.** The simulated detector resets at 30,000 counts, and molybdenum's 17,480 eV is a step of 3,496, so 26,000 will do. Molybdenum then reads level with aluminium, where it was 5% low, and that costs 7% of the usable time.
+
+- A pulse's *starting voltage* is the one sample `fast_length + rise_time - 1` before the one on which it's detected. The pulse is *past the limit* if that's above the limit, or below it with falling polarity. Where the step ends makes no difference.
+- Such a pulse is counted in `rejected.past_limit`, unless it would have been rejected without being measured, and then it keeps that reason.
+- Time is unusable when a pulse would have been past the limit. So counts per usable second are still rates, and runs with different limits can be compared and added.
 
 ## Add drains, and report on lines
 This adds two drains of an aluminium pad, and asks whether it has chlorine or silver on it.
@@ -131,7 +144,7 @@ A report has these limits:
 - An X-ray below `pulse_threshold` counts as part of the ramp, and a steeper ramp lifts more of them over it. So keep the threshold well below any line that you compare. With the demo's 250 eV, carbon at 277 eV loses 10% of its counts at 0.1 counts a sample, and under 1% at 2.
 - A fall of less than `reset_threshold` in `fast_length + rise_time - 1` samples isn't seen as a reset, and a small X-ray can hide one that only just qualifies. Either can make a pulse read low, and a fall that enters the baseline makes later ones read high until it has caught up. So set the threshold well below what a reset does.
 - When the ramp's slope changes, energies are off until the baseline has caught up, even across the end of a stream. The error starts at the change in slope times the minimum spacing, and at least halves with every `baseline_readings` minimum spacings of usable time. With the settings above, a change of 1 count a sample starts at 255 eV, is under 10 eV after 52,000 usable samples, and is gone after 110,000. A new counter starts a new baseline.
-- An X-ray that sets off a reset is rejected, and a large one is likelier to. So a line reads low by its step's share of the ramp, which is 2% for iron in the demo. That grows with the count rate, as more of the ramp goes by during the recovery. A line at 17.5 keV loses 5.5% at 100,000 X-rays a second, 6.3% at a million and 8% at two million.
+- An X-ray that sets off a reset is rejected, and a large one is likelier to. So a line reads low by its step's share of the ramp, which is 2% for iron in the demo. That grows with the count rate, as more of the ramp goes by during the recovery. A line at 17.5 keV loses 5.5% at 100,000 X-rays a second, 6.3% at a million and 8% at two million. A start limit avoids that loss.
 - Counts per usable second are only a rate if X-rays arrive at random. A test pulser's steps never pile up, so their rate reads high, and they may be binned with no usable time at all.
 
 ## What's proved
@@ -142,9 +155,10 @@ src/recording.stet says what a stream of samples ought to count, in terms of the
 - Two pulses that are too close are both rejected.
 - A pulse is only rejected for a reason that's true of it.
 - The samples that measure a binned pulse are all from one stream. None is clipped, in a recovery time, one on which another detected pulse may have been rising, or one that the fast filter was looking at when it found a reset.
-- The baseline is known after just `baseline_readings` minimum spacings of quiet time, however that's broken up. *Quiet* time is what would be usable with a baseline.
-- Once the baseline is known, a pulse is measured if it's a minimum spacing from every other pulse and from the last recovery time, and no reset, clipped sample or end of the stream comes within a minimum spacing and `fast_length` after it. It enters the bin for its reading less the baseline, if there is such a bin.
-- Each drain's usable and unusable time add up to exactly the samples pushed since the last one. A sample is usable just if no pulse was due on it, and one that had been would have passed that same test.
+- The baseline is known after just `baseline_readings` minimum spacings of quiet time, however that's broken up. *Quiet* time is what would be usable with a baseline and no start limit.
+- Once the baseline is known, a pulse that isn't past the start limit is measured if it's a minimum spacing from every other pulse and from the last recovery time, and no reset, clipped sample or end of the stream comes within a minimum spacing and `fast_length` after it. It enters the bin for its reading less the baseline, if there is such a bin.
+- No pulse that's past the start limit enters the histogram. It's counted as past limit just if it would otherwise have entered a bin, or been below or above range. Every other pulse is counted just where it would be with no limit.
+- Each drain's usable and unusable time add up to exactly the samples pushed since the last one. A sample is usable just if no pulse was due on it, and one that had been would have been measured by the rules above, the start limit included.
 - The drains add up to the same counts, however the samples are cut into pushes and whenever you drain.
 - No call overflows or reads out of range, and a push always ends and never allocates.
 
@@ -164,9 +178,9 @@ For adding and reporting, on any drains and lines, src/regions.stet and src/figu
 - Neither call overflows or reads out of range.
 
 ## What's only tested
-When several reasons are true of a pulse, which one it's counted under is only tested. That's compared exactly with a plain model, as all the other counts are, on random streams and with filters of up to 2,100 samples.
+When several reasons other than the start limit are true of a pulse, which one it's counted under is only tested. That's compared exactly with a plain model, as all the other counts are, on random streams and with filters of up to 2,100 samples.
 
-So is all that depends on noise or chance, including that counts per usable second don't depend on the count rate. hosts/c/tests.c, which test/hosts.sh runs, counts a simulated detector at 30,000 to 1,000,000 X-rays a second. Each peak has to stay within 2 eV of its true energy, and its counts per usable second within counting error of the true rate, less the loss to resets above. Its two lines are well above the threshold. The percentages under "What it can't see" were measured on that detector, and no test keeps them. The library hasn't been tried on a real detector.
+So is all that depends on noise or chance, including that counts per usable second don't depend on the count rate. hosts/c/tests.c, which test/hosts.sh runs, counts a simulated detector at 30,000 to 1,000,000 X-rays a second. Each peak has to stay within 2 eV of its true energy, and its counts per usable second within counting error of the true rate, less the loss to resets above. Its two lines are well above the threshold. With start limits from 26,000 down to -20,000, aluminium and molybdenum have to be within counting error of their true rates, with no allowance for resets. The percentages under "What it can't see", and the start limit's cost in usable time, were measured on that detector, and no test keeps them. The library hasn't been tried on a real detector.
 
 A report's last step, from exact sums to the floating-point figures and rates, is only tested. So is which reason and line a refusal gives. Reports are compared with a slow model on random spectra, to a billionth of each figure's largest term. That the allowance covers a detector's real pairs is tested on a simulated aluminium pad.
 
