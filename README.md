@@ -148,31 +148,36 @@ A report has these limits:
 - Counts per usable second are only a rate if X-rays arrive at random. A test pulser's steps never pile up, so their rate reads high, and they may be binned with no usable time at all.
 
 ## What's proved
-src/recording.stet says what a stream of samples ought to count, in terms of the plain sums in src/waveform.stet. The code is proved to count just that, and proved.stet draws the rules from it. For all settings and samples, however the calls are ordered:
-- Just the settings that out/xray.h allows are accepted, and all of those are the ones in use.
-- Pulses, resets and clipped samples are found exactly where those sums and your thresholds put them.
+The proofs are about the pulses that the fast filter detects, which aren't always the X-rays that arrived. They take your `rise_time` and `recovery_time` on trust. That rates are true, and that a found line is real, [is only tested](#whats-only-tested).
+
+**Counting,** for all settings and samples, however the calls are ordered. src/recording.stet and src/waveform.stet say what ought to be counted, and proved.stet states the rules.
+- Settings are accepted exactly when they're in the ranges that out/xray.h gives, and are used as given.
+- Pulses, resets and clipped samples are found exactly where the fast filter and your settings put them.
 - Every detected pulse enters exactly one histogram bin or one rejection count, and each drain's counts add up to its `detected`. A pulse that's still being measured is carried into the next drain.
-- Two pulses that are too close are both rejected.
+- Two detected pulses that are too close are both rejected.
 - A pulse is only rejected for a reason that's true of it.
-- The samples that measure a binned pulse are all from one stream. None is clipped, in a recovery time, one on which another detected pulse may have been rising, or one that the fast filter was looking at when it found a reset.
-- The baseline is known after just `baseline_readings` minimum spacings of quiet time, however that's broken up. *Quiet* time is what would be usable with a baseline and no start limit.
-- Once the baseline is known, a pulse that isn't past the start limit is measured if it's a minimum spacing from every other pulse and from the last recovery time, and no reset, clipped sample or end of the stream comes within a minimum spacing and `fast_length` after it. It enters the bin for its reading less the baseline, if there is such a bin.
-- No pulse that's past the start limit enters the histogram. It's counted as past limit just if it would otherwise have entered a bin, or been below or above range. Every other pulse is counted just where it would be with no limit.
-- Each drain's usable and unusable time add up to exactly the samples pushed since the last one. A sample is usable just if no pulse was due on it, and one that had been would have been measured by the rules above, the start limit included.
+- The samples that measure a binned pulse are all from one stream. None is clipped or in a recovery time. None is one on which another detected pulse may have been rising, or one that the fast filter was looking at when it found a reset.
+- A pulse is measured if all of these hold. It then enters the bin for its reading less the baseline, if there is such a bin.
+  - The baseline is known, and the pulse isn't past the start limit.
+  - It's at least a minimum spacing from every other pulse, and from the end of the last recovery time.
+  - No reset, clipped sample or end of the stream comes within a minimum spacing plus `fast_length` after it.
+- No pulse that's past the start limit enters the histogram. It's counted as past limit if it would otherwise have entered a bin, or been below or above range. Every other pulse is counted just where it would be with no limit.
+- Each drain's usable and unusable time add up to exactly the samples pushed since the last one. A sample is usable exactly when no pulse was due to be measured on it, but one could have been by the rules above.
+- The baseline is known after exactly `baseline_readings` minimum spacings of quiet time, however that's broken up. *Quiet* time is what would be usable with a baseline and no start limit.
 - The drains add up to the same counts, however the samples are cut into pushes and whenever you drain.
 - No call overflows or reads out of range, and a push always ends and never allocates.
 
-The rest is proved only for a ramp of a whole number of counts a sample, with no noise, and steps of any shape that settle within `rise_time`. It's in src/steps.stet and src/baseline.stet.
-- A lone step that reaches the threshold is detected just once, unless the ramp alone would reach it. Two such steps are told apart if they're as far apart as the bound above. A fall is a reset if it reaches `reset_threshold` in the fast filter.
-- If the slope has been the same for all of the baseline's readings, such a step that's measured enters the bin that holds its exact energy, if there is one, whatever the slope, the voltage and the resets before it.
+**Steps and energies,** for an ideal signal only. It has no noise, and no step or fall that's too small to detect. Its ramp is a whole number of counts a sample, and its steps may have any shape that settles within `rise_time`. These are in src/steps.stet and src/baseline.stet.
+- A lone step that reaches the threshold is detected just once, unless the ramp alone would reach it. Two such steps are told apart if they begin at least a pair time apart.
+- A fall with no X-ray on it is a reset if it reaches `reset_threshold` in the fast filter.
+- If the ramp's slope hasn't changed since the counter was made, a lone step that's measured enters the bin that holds its exact energy, if there is one. That holds whatever the slope, the voltage and the resets before it.
 - After a change of slope, each `baseline_readings` minimum spacings of usable time at least halve the baseline's error, apart from rounding.
 
-The proofs stop at what the fast filter can detect. They say nothing of a step or a fall below its thresholds, and they take `rise_time` and `recovery_time` on trust.
-
-For adding and reporting, on any drains and lines, src/regions.stet and src/figures.stet say what the answer ought to be, and proved.stet draws the rules:
-- Adding sums every count, and is refused just when it's said to be above. If both drains' pulses and samples add up, so do the sum's. The order of adding makes no difference.
-- A report is refused just when it's said to be above. Otherwise each line has the window and flanks above, and the verdict that its exact figures give, with no rounding.
-- A line isn't found if some straight line, plus some share of the pairs from none to all, is at least its count in each bin of its window, and at most its count in each bin of its flanks.
+**Adding and reporting,** for any drains and lines. src/regions.stet and src/figures.stet say what a report ought to be, and proved.stet states the rules.
+- Adding sums every count, and the order makes no difference. If both drains' pulses and samples add up, so do the sum's.
+- Each call is refused in the cases listed under "Add drains, and report on lines", and in no others.
+- Each line has the window and flanks described there, and the verdict that its exact figures give, with no rounding.
+- A line that a straight background and pairs account for is at most doubtful. That's proved for the pairs that the report works out from the histogram: a straight line, plus one fixed share of those from none to all, has to be at least the count in each bin of the window, and at most the count in each bin of the flanks. A detector can make more pairs than that.
 - No bin is in two windows, or in both a window and a flank.
 - A line's figures are the same to the last bit, in whatever order the lines are listed.
 - Neither call overflows or reads out of range.
@@ -180,8 +185,8 @@ For adding and reporting, on any drains and lines, src/regions.stet and src/figu
 ## What's only tested
 When several reasons other than the start limit are true of a pulse, which one it's counted under is only tested. That's compared exactly with a plain model, as all the other counts are, on random streams and with filters of up to 2,100 samples.
 
-So is all that depends on noise or chance, including that counts per usable second don't depend on the count rate. hosts/c/tests.c, which test/hosts.sh runs, counts a simulated detector at 30,000 to 1,000,000 X-rays a second. Each peak has to stay within 2 eV of its true energy, and its counts per usable second within counting error of the true rate, less the loss to resets above. Its two lines are well above the threshold. With start limits from 26,000 down to -20,000, aluminium and molybdenum have to be within counting error of their true rates, with no allowance for resets. The percentages under "What it can't see", and the start limit's cost in usable time, were measured on that detector, and no test keeps them. The library hasn't been tried on a real detector.
+So is all that depends on noise or chance, including that counts per usable second don't depend on the count rate. hosts/c/tests.c, which test/hosts.sh runs, counts a simulated detector at 30,000 to 1,000,000 X-rays a second. Each peak has to stay within 2 eV of its true energy, and its counts per usable second within counting error of the true rate, less the loss to resets above. Its two lines are well above the threshold, and its noise is well below. Rates read high if noise reaches the threshold (REVIEWS.md). With start limits from 26,000 down to -20,000, aluminium and molybdenum have to be within counting error of their true rates, with no allowance for resets. The percentages under "What it can't see", and the start limit's cost in usable time, were measured on that detector, and no test keeps them. The library hasn't been tried on a real detector.
 
-A report's last step, from exact sums to the floating-point figures and rates, is only tested. So is which reason and line a refusal gives. Reports are compared with a slow model on random spectra, to a billionth of each figure's largest term. That the allowance covers a detector's real pairs is tested on a simulated aluminium pad.
+A report's last step, from exact sums to the floating-point figures and rates, is only tested. So is which reason and line a refusal gives. Reports are compared with a slow model on random spectra, to a billionth of each figure's largest term. That the allowance covers a detector's real pairs is tested on a simulated aluminium pad. It falls short for a strong line near the threshold: with the demo's settings, oxygen is found on pure carbon (REVIEWS.md).
 
 At run time, the process is aborted if `polarity` is neither of its two values, if a counter is pushed more than 2^62 samples in all, if a drain that you filled in yourself has a count that's negative or over 2^62, or if there's no memory for a new counter, a drain, a sum or a report.
