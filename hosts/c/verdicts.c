@@ -1,0 +1,114 @@
+// Tests that reports tell the truth about specimens on the simulated detector.
+//
+// With no argument, it runs the quicker tests. Given a seed, it runs all of them with that seed.
+#include <math.h>
+
+#include "harness.h"
+
+static uint64_t seed;
+static int failures;
+
+// The lines that are left out have no X-rays.
+enum { MAX_LINES = 4 };
+typedef struct {
+  Line lines[MAX_LINES];
+} Specimen;
+
+typedef struct {
+  Specimen specimen;
+  double seconds, beam, leakage;
+  xray_Settings settings;
+} Run;
+
+static Run run_of(Specimen specimen, double seconds) {
+  return (Run){specimen, seconds, .beam = 1, .leakage = 0.1, .settings = detector_settings};
+}
+
+static xray_Spectrum count(Run run) {
+  Detector detector = {
+    .lines = run.specimen.lines, .line_count = MAX_LINES,
+    .beam = run.beam, .leakage = run.leakage, .seed = seed,
+  };
+  int blocks = (int)lrint(run.seconds * SAMPLE_RATE / BLOCK);
+  xray_Counter counter = new_counter(&run.settings);
+  feed(&counter, &detector, blocks);
+  xray_Counter_end_stream(&counter);
+  xray_Spectrum s = drain(&counter, (int64_t)blocks * BLOCK);
+  xray_drop_Counter(&counter);
+  return s;
+}
+
+// Sets of verdicts.
+enum { FOUND = 1 << xray_Verdict_found, DOUBTFUL = 1 << xray_Verdict_doubtful };
+
+// The lines to list, and the verdicts that are right for each.
+typedef struct {
+  int flank_size, size;
+  xray_Line lines[MAX_LINES];
+  int verdicts[MAX_LINES];
+} Listing;
+
+static void check_report(const char *name, const xray_Spectrum *s, Listing listing) {
+  xray_LineSlice lines = {listing.lines, listing.size};
+  xray_FindingListOrRefusal report = xray_report(s, SAMPLE_RATE, listing.flank_size, lines);
+  EXPECT(report.kind == xray_FindingListOrRefusal_ok);
+  for (int i = 0; i < listing.size; i++) {
+    xray_Finding line = report.ok.data[i];
+    if (listing.verdicts[i] & 1 << line.verdict) continue;
+
+    const char *verdicts[] = {"not found", "doubtful", "found"};
+    fprintf(stderr, "%s: %d to %d eV is %s, with a net of %.0f and pairs of %.0f\n", name,
+            (int)listing.lines[i].from_ev, (int)listing.lines[i].until_ev, verdicts[line.verdict],
+            line.net, line.pairs);
+    failures++;
+  }
+  xray_drop_FindingList(&report.ok);
+}
+
+static void check_run(const char *name, Run run, Listing listing) {
+  xray_Spectrum s = count(run);
+  check_report(name, &s, listing);
+  xray_drop_Spectrum(&s);
+}
+
+static void test_carbon_is_not_taken_for_oxygen(bool is_full) {
+  Listing listing = {8, 2, {{167, 387}, {415, 635}}, {FOUND, DOUBTFUL}};
+  Run carbon = run_of((Specimen){{{"C", 277, 100000}}}, 10);
+  check_run("carbon", carbon, listing);
+  if (!is_full) return;
+
+  carbon.beam = 0.2;
+  carbon.seconds = 60;
+  check_run("carbon in a weak beam", carbon, listing);
+  Specimen carbide = {{{"C", 277, 50000}, {"Si", 1740, 50000}}};
+  check_run("silicon carbide", run_of(carbide, 10), listing);
+
+  listing.verdicts[1] = FOUND;
+  check_run("real oxygen", run_of((Specimen){{{"C", 277, 90000}, {"O", 525, 10000}}}, 10), listing);
+}
+
+static void test_aluminium_and_a_light_element_are_not_taken_for_silicon(bool is_full) {
+  Listing listing = {8, 2, {{1377, 1597}, {1630, 1850}}, {FOUND, DOUBTFUL}};
+  Run sooty = run_of((Specimen){{{"Al", 1487, 50000}, {"C", 277, 5000}}}, 10);
+  sooty.settings.pulse_threshold = 100;
+  check_run("aluminium and carbon", sooty, listing);
+  if (!is_full) return;
+
+  Specimen boride = {{{"Al", 1487, 50000}, {"B", 183, 20000}}};
+  check_run("aluminium and boron", run_of(boride, 10), listing);
+
+  listing.verdicts[1] = FOUND;
+  Specimen alloy = {{{"Al", 1487, 50000}, {"Si", 1740, 2500}}};
+  Specimen trace = {{{"Al", 1487, 5000}, {"Si", 1740, 50}}};
+  check_run("real silicon", run_of(alloy, 10), listing);
+  check_run("a trace of silicon", run_of(trace, 20), listing);
+}
+
+int main(int argc, char **argv) {
+  bool is_full = argc > 1;
+  if (is_full) seed = strtoull(argv[1], NULL, 10);
+
+  test_carbon_is_not_taken_for_oxygen(is_full);
+  test_aluminium_and_a_light_element_are_not_taken_for_silicon(is_full);
+  return failures > 0;
+}
