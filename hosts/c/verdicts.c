@@ -39,7 +39,11 @@ static xray_Spectrum count(Run run) {
 }
 
 // Sets of verdicts.
-enum { FOUND = 1 << xray_Verdict_found, DOUBTFUL = 1 << xray_Verdict_doubtful };
+enum {
+  FOUND = 1 << xray_Verdict_found,
+  DOUBTFUL = 1 << xray_Verdict_doubtful,
+  ABSENT = DOUBTFUL | 1 << xray_Verdict_not_found,
+};
 
 // The lines to list, and the verdicts that are right for each.
 typedef struct {
@@ -104,11 +108,46 @@ static void test_aluminium_and_a_light_element_are_not_taken_for_silicon(bool is
   check_run("a trace of silicon", run_of(trace, 20), listing);
 }
 
+static int between(int low, int high) { return low + (int)(lrand48() % (high - low + 1)); }
+
+// Draws a strong line, which is often barely over the threshold. It may have a weaker one with it,
+// which is partly or wholly under the threshold.
+static Run draw_run_near_the_threshold(double seconds) {
+  int threshold = between(50, 100), threshold_ev = threshold * EV_PER_COUNT;
+  Line strong = {.name = "strong"}, light = {.name = "light"};
+  strong.ev = threshold_ev + (between(0, 1) ? between(25, 45) : between(45, 2500));
+  strong.per_second = between(50000, 300000);
+  light.ev = between(threshold_ev / 2, threshold_ev);
+  light.per_second = between(0, 2) ? between(0, strong.per_second / 3) : 0;
+
+  Run run = run_of((Specimen){{strong, light}}, seconds);
+  run.settings.pulse_threshold = threshold;
+  return run;
+}
+
+// The strong line is found, and nothing is in any window from there to past twice its energy.
+static void check_nothing_is_above(const char *name, const xray_Spectrum *s, int64_t ev) {
+  for (int64_t from = ev + 140; from < 2 * ev + 200; from += 50) {
+    check_report(name, s, (Listing){8, 2, {{ev - 140, ev + 140}, {from, from + 220}}, {FOUND, ABSENT}});
+  }
+}
+
+static void test_nothing_absent_is_found_whatever_is_near_the_threshold(void) {
+  srand48(seed);
+  for (int draw = 0; draw < 24; draw++) {
+    Run run = draw_run_near_the_threshold(0.5);
+    xray_Spectrum s = count(run);
+    check_nothing_is_above("near the threshold", &s, run.specimen.lines[0].ev);
+    xray_drop_Spectrum(&s);
+  }
+}
+
 int main(int argc, char **argv) {
   bool is_full = argc > 1;
   if (is_full) seed = strtoull(argv[1], NULL, 10);
 
   test_carbon_is_not_taken_for_oxygen(is_full);
   test_aluminium_and_a_light_element_are_not_taken_for_silicon(is_full);
+  test_nothing_absent_is_found_whatever_is_near_the_threshold();
   return failures > 0;
 }
