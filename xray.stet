@@ -122,6 +122,8 @@ export fn Counter.drain(edit self) -> Spectrum {
   claim result.bins.size == @inspector.plan.bin_count
     and result.ev_per_bin == @inspector.plan.ev_per_bin
   claim result.pair_time == 2 * (@inspector.plan.fast_length + @inspector.plan.rise_time) - 3
+  claim result.threshold_micro_ev
+    == @inspector.plan.pulse_threshold * @inspector.plan.micro_ev_per_count
 
   @inspector.drain()
 }

@@ -152,7 +152,12 @@ test "a pulse that's being measured during a drain goes into the next one" {
 
   expect first.detected == 0 and first.usable_samples + first.unusable_samples == cut
   expect second.detected == 1 and energies(second) == [300] and second.samples == 200 - cut
-  expect counter.drain() == Spectrum { bins: List.filled(1000, 0), ev_per_bin: 1, pair_time: 7 }
+  expect counter.drain() == Spectrum {
+    bins: List.filled(1000, 0),
+    ev_per_bin: 1,
+    pair_time: 7,
+    threshold_micro_ev: 20_000_000,
+  }
 }
 
 test "a drain carries over two pulses that are both being measured" {
@@ -352,6 +357,15 @@ test "a run's drains add up to its single drain, in either order" {
 
   other = drains_of(stream, 100_000, Settings { ..typical, fast_length: 5 })[0]
   expect single.plus(other) fails :pair_time
+}
+
+test "a drain carries its threshold energy unrounded, and a sum has the higher" {
+  (low, high) = (count([], typical), count([], Settings { ..typical, pulse_threshold: 100 }))
+  expect low.threshold_micro_ev == 250_000_000
+  expect added(each([low, high], [high, low])).threshold_micro_ev == 500_000_000
+
+  odd = count([], Settings { ..typical, micro_ev_per_count: 4_000_001 })
+  expect odd.threshold_micro_ev == 200_000_050
 }
 
 test "added drains give the same report as the single one" {

@@ -64,6 +64,9 @@ pub data Spectrum {
 
   // Two X-rays that begin fewer than this many samples apart may have passed for one pulse.
   pair_time: Int,
+
+  // The pulse threshold's energy, in millionths of an eV, or 0 if that's unknown.
+  threshold_micro_ev: Int = 0,
 }
 
 pub spec fn Rejected.total(self) -> Int {
@@ -121,6 +124,7 @@ pub fn Spectrum.empty(plan: Plan) -> Spectrum {
     bins: List.filled(plan.bin_count, 0),
     ev_per_bin: plan.ev_per_bin,
     pair_time: plan.pulse_width(),
+    threshold_micro_ev: plan.pulse_threshold * plan.micro_ev_per_count,
   }
 }
 
@@ -204,10 +208,11 @@ spec fn Spectrum.is_sum_of(self, a: Spectrum, b: Spectrum) -> Bool {
     and @samples == a.samples + b.samples
     and @usable_samples == a.usable_samples + b.usable_samples
     and @unusable_samples == a.unusable_samples + b.unusable_samples
+    and @threshold_micro_ev == max(a.threshold_micro_ev, b.threshold_micro_ev)
 }
 
-// Returns a new drain with the sum of each count, and leaves these two as they were. They may be
-// the same one.
+// Returns a new drain with the sum of each count and the higher threshold, and leaves these two as
+// they were. They may be the same one.
 export fn Spectrum.plus(self, other: Spectrum) -> Spectrum fails BadSum {
   claim succeeds == (@is_shaped_like(other) and @fits_with(other))
   claim if succeeds { result.is_sum_of(self, other) }
@@ -229,6 +234,7 @@ export fn Spectrum.plus(self, other: Spectrum) -> Spectrum fails BadSum {
     usable_samples: add_counts(@usable_samples, other.usable_samples),
     unusable_samples: add_counts(@unusable_samples, other.unusable_samples),
     pair_time: @pair_time,
+    threshold_micro_ev: max(@threshold_micro_ev, other.threshold_micro_ev),
   }
 }
 
