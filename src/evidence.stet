@@ -29,8 +29,8 @@ pub data Finding {
   rate: F64,
   rate_error: F64,
 
-  // How much of the net could be two X-rays that passed for one. It's a generous allowance, so it
-  // hasn't been taken off the net or the rate.
+  // How much of the net could be two X-rays that passed for one, of which one may have been under
+  // the threshold. It's only an allowance, so it hasn't been taken off the net or the rate.
   pairs: F64,
   verdict: Verdict,
 }
@@ -107,7 +107,7 @@ pub proof fn Evidence.equals_by_figures(self, other: Evidence) {
 }
 
 pub fn Evidence.new(drain: Spectrum, region: Region, edit pairs: PairSpectrum) -> Evidence {
-  proved require pairs.counts == drain.bins, region.fits(drain.bins.size)
+  proved require pairs.counts == drain.bins, region.fits(drain.bins.size), drain.ev_per_bin >= 1
   claim result.figures() == figures_of(drain, region)
   claim pairs.counts == old pairs.counts
 
@@ -124,15 +124,32 @@ pub fn Evidence.new(drain: Spectrum, region: Region, edit pairs: PairSpectrum) -
     above: pairs.sum(region.above),
   })
 
+  // The histogram can't show the X-rays that are under the threshold, so they're taken to be as
+  // many as those that it does show.
+  first = region.window[0]
+  lifted = pairs.with_any_partner(first - threshold_bins(drain).clamp(0, first), first)
+  allowance = at_least_zero(pair_net).add(lifted.mul_int(weights.divisor))
+
   Evidence {
     gross: counts.window,
     background: weights.background(counts),
     net: weights.net(counts),
     variance: weights.variance(counts),
-    pairs: if pair_net.negative { Integer.from_int(0) } else { pair_net.mul_int(drain.pair_time) },
+    pairs: allowance.mul_int(drain.pair_time),
     divisor: weights.divisor,
     usable_samples: drain.usable_samples,
   }
+}
+
+// How many bins an X-ray that's under the threshold could lift a pulse by.
+fn threshold_bins(drain: Spectrum) -> Int {
+  proved require drain.ev_per_bin >= 1
+
+  drain.threshold_micro_ev.ceil_div(1_000_000).ceil_div(drain.ev_per_bin)
+}
+
+fn at_least_zero(n: Integer) -> Integer {
+  if n.negative { Integer.from_int(0) } else { n }
 }
 
 fn sum_of(counts: [Count], bins: [Bin]) -> Integer {

@@ -39,17 +39,28 @@ pub spec fn net_of(region: Region, height: fn(Int) -> Int) -> Int {
     - upper_weight(region) * region.above.sum(bin => height(bin))
 }
 
+// The counts below a line's window that an X-ray under the threshold could lift into it.
+pub spec fn liftable(drain: Spectrum, region: Region) -> Int {
+  first = region.window.first() else 0
+  range_list(0, first).sum(bin => {
+    gap = (first - (bin + 1)) * drain.ev_per_bin * 1_000_000
+    if gap < drain.threshold_micro_ev { count_in(drain.bins, bin) } else { 0 }
+  })
+}
+
 pub spec fn figures_of(drain: Spectrum, region: Region) -> Figures {
   (a, b, divisor) = (lower_weight(region), upper_weight(region), divisor_of(region))
   gross = region.window.sum(bin => count_in(drain.bins, bin))
   below = region.below.sum(bin => count_in(drain.bins, bin))
   above = region.above.sum(bin => count_in(drain.bins, bin))
+  pair_net = net_of(region, bin => pairs_in(drain.bins, bin))
+  lifted = liftable(drain, region) * drain.bins.sum()
   Figures {
     gross,
     background: a * below + b * above,
     net: net_of(region, bin => count_in(drain.bins, bin)),
     variance: divisor * divisor * gross + a * a * below + b * b * above,
-    pairs: max(net_of(region, bin => pairs_in(drain.bins, bin)), 0) * drain.pair_time,
+    pairs: (max(pair_net, 0) + divisor * lifted) * drain.pair_time,
     divisor,
     usable_samples: drain.usable_samples,
   }

@@ -72,6 +72,22 @@ pub fn PairSpectrum.sum(edit self, bins: [Bin]) -> Integer {
   sum.add(@below(end))
 }
 
+// Pairs each count in a run of the histogram's bins with every count, wherever the two would land.
+pub fn PairSpectrum.with_any_partner(self, from: Bin, until: Bin) -> Integer {
+  proved require from <= until <= @counts.size
+  claim result.value() == @counts[from..until].sum() * @counts.sum()
+
+  counts = Integer.from_i128(@counts_below(until) - @counts_below(from))
+  counts.mul(Integer.from_i128(@counts_below(@counts.size)))
+}
+
+fn PairSpectrum.counts_below(self, edge: Bin) -> Total {
+  proved require edge <= @counts.size
+  claim result == @counts[..edge].sum()
+
+  if edge == 0 { 0 } else { @totals[edge - 1] }
+}
+
 fn PairSpectrum.below(edit self, edge: Bin) -> Integer {
   proved require edge <= @counts.size
   claim result.value() == pairs_below(@counts, edge)

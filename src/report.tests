@@ -52,6 +52,23 @@ test "pairs in a flank don't make the allowance negative" {
   expect line.pairs == 0.0 and line.verdict == :not_found
 }
 
+test "the bins that span the threshold energy below a window add to its pairs" {
+  (threshold_micro_ev, pairs, verdict) = each(
+    (250_000_000, 2460.0, Verdict.doubtful),
+    (201_000_000, 2460.0, Verdict.doubtful),
+    (200_000_001, 2460.0, Verdict.doubtful),
+    (Int.max_value(), 2460.0, Verdict.doubtful),
+    (200_000_000, 0.0, Verdict.found),
+    (0, 0.0, Verdict.found),
+    (Int.min_value(), 0.0, Verdict.found),
+  )
+
+  counts = peaks([(148, 80_000), (170, 2000)])
+  drain = Spectrum { ..counts, detected: 82_000, samples: 40_000_000, threshold_micro_ev }
+  line = findings(drain, each([(1690, 1730)], [(1690, 1730), (1460, 1500)]))[0]
+  expect (line.net, line.pairs, line.verdict) == (2000.0, pairs, verdict)
+}
+
 test "a net has to be more than three errors" {
   nine = findings(peaks([(101, 9)]), [(1000, 1040)])[0]
   expect (nine.net, nine.error) == (9.0, 3.0) and nine.verdict == :not_found

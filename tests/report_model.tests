@@ -56,7 +56,21 @@ fn Model.pair_spectrum(self) -> List<F64> {
     for j, second in @drain.bins { pairs[i + j] += F64(first) * F64(second) }
   }
 
-  pairs.map(sum => sum * F64(@drain.pair_time) / F64(@drain.usable_samples))
+  pairs.map(sum => sum * @pair_share())
+}
+
+fn Model.pair_share(self) -> F64 { F64(@drain.pair_time) / F64(@drain.usable_samples) }
+
+// What's added to a line's pairs for X-rays under the threshold.
+fn Model.lifted(self, line: Line) -> F64 {
+  var counts = 0.0, bin = @window(line)[0], spanned = 0
+  while bin > 0 and spanned < @drain.threshold_micro_ev {
+    bin -= 1
+    counts += F64(@drain.bins[bin])
+    spanned += @drain.ev_per_bin * 1_000_000
+  }
+
+  counts * @drain.bins.sum(count => F64(count)) * @pair_share()
 }
 
 // A line's gross, and the counts in each flank.
@@ -75,8 +89,8 @@ fn Model.check(self, line: Line, finding: Finding) {
   seconds = F64(@drain.usable_samples) / sample_rate
 
   (pair_gross, pair_below, pair_above) = @sums(line, @pair_spectrum())
-  pairs = max(pair_gross - @background(line, pair_below, pair_above), 0.0)
-  largest_pairs = max(pair_gross, max(a * pair_below, b * pair_above))
+  pairs = max(pair_gross - @background(line, pair_below, pair_above), 0.0) + @lifted(line)
+  largest_pairs = max(max(pair_gross, @lifted(line)), max(a * pair_below, b * pair_above))
 
   expect is_near(finding.gross, gross, gross) and is_near(finding.net, net, largest)
   expect is_near(finding.background, background, max(a * below, b * above))
@@ -104,7 +118,10 @@ fn random_model(edit rng: random.Rng) -> Model {
   bins: List<Count> =
     List.filled_by(size, _ => rng.below(if rng.chance(0.2) { most } else { most / 50 + 2 }))
   usable_samples = 1 + rng.below(most)
-  drain = Spectrum { bins, ev_per_bin, pair_time: 1 + rng.below(3), usable_samples }
+  var drain = Spectrum { bins, ev_per_bin, pair_time: 1 + rng.below(3), usable_samples }
+  if rng.chance(0.5) {
+    drain.threshold_micro_ev = rng.below(30) * 1_000_000 + rng.between(-1, 1)
+  }
 
   var lines = List<Line>(), ev = rng.below(15 * ev_per_bin)
   for _ in 0..=rng.below(7) {
