@@ -108,6 +108,35 @@ static void test_aluminium_and_a_light_element_are_not_taken_for_silicon(bool is
   check_run("a trace of silicon", run_of(trace, 20), listing);
 }
 
+static const Specimen pad = {{{"O", 525, 10000}, {"Al", 1487, 80000}, {"Cl", 2622, 500}}};
+
+// Aluminium, chlorine and silver.
+static Listing pad_lines(int flank_size, int silver) {
+  return (Listing){flank_size, 3, {{1377, 1597}, {2512, 2732}, {2874, 3094}}, {FOUND, FOUND, silver}};
+}
+
+static Run in_bins_of(int ev_per_bin, Run run) {
+  run.settings.ev_per_bin = ev_per_bin;
+  run.settings.bin_count = 20480 / ev_per_bin;
+  return run;
+}
+
+static void test_pairs_are_not_found_in_wide_bins(bool is_full) {
+  check_run("the pad in wide bins", in_bins_of(100, run_of(pad, 2)), pad_lines(1, DOUBTFUL));
+  if (!is_full) return;
+
+  const struct {
+    int ev, ev_per_bin;
+    xray_Line absent;
+  } rows[] = {{1487, 20, {2954, 3314}}, {1254, 40, {2512, 2732}}, {1254, 100, {2442, 2802}}};
+  for (int i = 0; i < 3; i++) {
+    int ev = rows[i].ev;
+    Run run = in_bins_of(rows[i].ev_per_bin, run_of((Specimen){{{"pure", ev, 100000}}}, 10));
+    Listing listing = {8, 2, {{ev - 180, ev + 180}, rows[i].absent}, {FOUND, DOUBTFUL}};
+    check_run("one line in wide bins", run, listing);
+  }
+}
+
 static int between(int low, int high) { return low + (int)(lrand48() % (high - low + 1)); }
 
 // Draws a strong line, which is often barely over the threshold. It may have a weaker one with it,
@@ -148,6 +177,7 @@ int main(int argc, char **argv) {
 
   test_carbon_is_not_taken_for_oxygen(is_full);
   test_aluminium_and_a_light_element_are_not_taken_for_silicon(is_full);
+  test_pairs_are_not_found_in_wide_bins(is_full);
   test_nothing_absent_is_found_whatever_is_near_the_threshold();
   return failures > 0;
 }
