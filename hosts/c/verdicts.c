@@ -155,9 +155,10 @@ static Run draw_run_near_the_threshold(double seconds) {
 }
 
 // The strong line is found, and nothing is in any window from there to past twice its energy.
-static void check_nothing_is_above(const char *name, const xray_Spectrum *s, int64_t ev) {
-  for (int64_t from = ev + 140; from < 2 * ev + 200; from += 50) {
-    check_report(name, s, (Listing){8, 2, {{ev - 140, ev + 140}, {from, from + 220}}, {FOUND, ABSENT}});
+static void check_nothing_is_above(const char *name, const xray_Spectrum *s, int flank_size, int ev) {
+  xray_Line strong = {ev - 130 - s->ev_per_bin, ev + 140};
+  for (int64_t from = strong.until_ev; from < 2 * ev + 200; from += 50) {
+    check_report(name, s, (Listing){flank_size, 2, {strong, {from, from + 220}}, {FOUND, ABSENT}});
   }
 }
 
@@ -166,7 +167,21 @@ static void test_nothing_absent_is_found_whatever_is_near_the_threshold(void) {
   for (int draw = 0; draw < 24; draw++) {
     Run run = draw_run_near_the_threshold(0.5);
     xray_Spectrum s = count(run);
-    check_nothing_is_above("near the threshold", &s, run.specimen.lines[0].ev);
+    check_nothing_is_above("near the threshold", &s, 8, run.specimen.lines[0].ev);
+    xray_drop_Spectrum(&s);
+  }
+}
+
+static void test_nothing_absent_is_found_whatever_the_bin_width(void) {
+  srand48(seed);
+  for (int draw = 0; draw < 24; draw++) {
+    int ev_per_bin = between(1, 200), flank_size = between(1, 8);
+    Line strong = {.name = "strong"};
+    strong.ev = flank_size * ev_per_bin + between(600, 2000);
+    strong.per_second = between(50000, 300000);
+
+    xray_Spectrum s = count(in_bins_of(ev_per_bin, run_of((Specimen){{strong}}, 0.5)));
+    check_nothing_is_above("any bin width", &s, flank_size, strong.ev);
     xray_drop_Spectrum(&s);
   }
 }
@@ -179,5 +194,6 @@ int main(int argc, char **argv) {
   test_aluminium_and_a_light_element_are_not_taken_for_silicon(is_full);
   test_pairs_are_not_found_in_wide_bins(is_full);
   test_nothing_absent_is_found_whatever_is_near_the_threshold();
+  test_nothing_absent_is_found_whatever_the_bin_width();
   return failures > 0;
 }
