@@ -8,7 +8,7 @@
 5. An X-ray's energy doesn't depend on the ramp beneath it, before or after a reset. When the ramp's slope changes, the baseline catches up with it at the pace that README.md gives.
 6. The same specimen gives the same counts per usable second, however many pulses are rejected.
 7. It makes no difference how the samples are cut into pushes, or when the counts are drained.
-8. A line is never found if a straight background and pairs account for its counts.
+8. A line is never found if a straight background and pairs account for its counts, whatever the bin width.
 9. No pulse counts toward two lines' gross, or toward both a gross and a background.
 10. A line's figures are the same however the run was pushed and drained, and in whatever order the drains are added or the lines listed.
 11. No drained or added counts abort an addition or a report, short of running out of memory.
@@ -48,7 +48,8 @@
 - A report takes a drain, a sample rate from 1 to 10^10 a second, which needn't be whole, a flank size from 1 to 1,024 bins, and 1 to 128 lines. It changes nothing, and answers in the order given.
 - A line's window is the bins that start at or above its first energy, and below its second. Any two whole energies may be given, even outside the histogram. Its flanks are the nearest bins on each side, a flank size of each, that are in no listed line's window.
 - The background is the straight line through each flank's mean bin number and mean count, summed over the window. Pairs is the line's net in the pair spectrum, or 0 if that's negative, plus an allowance for X-rays under the threshold. It isn't taken off the net or the rate.
-- That allowance takes the bins just below the window that span the threshold energy, rounded up to whole bins, whether or not they're in another window. It's their counts, times the histogram's total, times the pair time, over the usable samples. If the histogram begins sooner, it takes the bins that there are.
+- A pair from bins i and j may land in bin i + j or the next, and is taken to be in whichever gives the line the larger net.
+- The allowance for X-rays under the threshold takes the bins just below the window that span the threshold energy, rounded up to whole bins, whether or not they're in another window. It's their counts, times the histogram's total, times the pair time, over the usable samples. If the histogram begins sooner, it takes the bins that there are.
 - A line is found if its net less pairs is more than three errors, else doubtful if its net is, else not found. That's decided before any rounding. A figure may be off by a billionth of the largest term in it.
 - A report is refused for the first of these: a number out of range, no usable time, the first line whose window is empty or shares a bin with an earlier one, and the first line without two full flanks. Lines are numbered from 0, as in C.
 - The numbers are checked in this order: the sample rate, the flank size, the number of lines, and the drain's bin width, bin count and pair time. The bin width and the bin count have the ranges of their settings, and the pair time has to be at least 1.

@@ -118,15 +118,17 @@ pub fn Evidence.new(drain: Spectrum, region: Region, edit pairs: PairSpectrum) -
     above: sum_of(drain.bins, region.above),
   }
 
+  // An energy may be anywhere in its bin, so a pair may really have landed one bin higher than the
+  // pair spectrum has it. Each is taken to be in whichever of the two gives the larger net.
+  first = region.window[0]
   pair_net = weights.net(Sums {
-    below: pairs.sum(region.below),
-    window: pairs.sum(region.window),
-    above: pairs.sum(region.above),
+    below: pairs.sum(followed_within(region.below)),
+    window: pairs.sum([first - 1] + region.window),
+    above: pairs.sum(followed_within(region.above)),
   })
 
   // The histogram can't show the X-rays that are under the threshold, so they're taken to be as
   // many as those that it does show.
-  first = region.window[0]
   lifted = pairs.with_any_partner(first - threshold_bins(drain).clamp(0, first), first)
   allowance = at_least_zero(pair_net).add(lifted.mul_int(weights.divisor))
 
@@ -140,6 +142,9 @@ pub fn Evidence.new(drain: Spectrum, region: Region, edit pairs: PairSpectrum) -
     usable_samples: drain.usable_samples,
   }
 }
+
+// A flank's bins whose next bin is in it too.
+fn followed_within(flank: [Bin]) -> List<Bin> { flank.filter(bin => flank.has(bin + 1)) }
 
 // How many bins an X-ray that's under the threshold could lift a pulse by.
 fn threshold_bins(drain: Spectrum) -> Int {

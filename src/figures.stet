@@ -2,8 +2,8 @@
 
 import ./evidence { Verdict }
 import ./pairs { count_in, pairs_in }
-import ./regions { Region }
-import ./spectrum { Spectrum }
+import ./regions { Bin, Region }
+import ./spectrum { Count, Spectrum }
 
 // Each figure is a fraction, so these are their numerators. The background and the net are over the
 // divisor, the variance is over its square, and the pairs are over it and the usable samples.
@@ -39,6 +39,20 @@ pub spec fn net_of(region: Region, height: fn(Int) -> Int) -> Int {
     - upper_weight(region) * region.above.sum(bin => height(bin))
 }
 
+// The most that pairs could add to a line's net, times the divisor, if each lands in its bin of the
+// pair spectrum or the next. The window gets all that may land in it, and a flank all that must.
+pub spec fn pair_net_of(counts: [Count], region: Region) -> Int {
+  first = region.window.first() else 0
+  window = pairs_in(counts, first - 1) + region.window.sum(bin => pairs_in(counts, bin))
+  divisor_of(region) * window
+    - lower_weight(region) * pairs_within(counts, region.below)
+    - upper_weight(region) * pairs_within(counts, region.above)
+}
+
+pub spec fn pairs_within(counts: [Count], flank: [Bin]) -> Int {
+  flank.filter(bin => flank.has(bin + 1)).sum(bin => pairs_in(counts, bin))
+}
+
 // The counts below a line's window that an X-ray under the threshold could lift into it.
 pub spec fn liftable(drain: Spectrum, region: Region) -> Int {
   first = region.window.first() else 0
@@ -53,7 +67,7 @@ pub spec fn figures_of(drain: Spectrum, region: Region) -> Figures {
   gross = region.window.sum(bin => count_in(drain.bins, bin))
   below = region.below.sum(bin => count_in(drain.bins, bin))
   above = region.above.sum(bin => count_in(drain.bins, bin))
-  pair_net = net_of(region, bin => pairs_in(drain.bins, bin))
+  pair_net = pair_net_of(drain.bins, region)
   lifted = liftable(drain, region) * drain.bins.sum()
   Figures {
     gross,

@@ -61,6 +61,18 @@ fn Model.pair_spectrum(self) -> List<F64> {
 
 fn Model.pair_share(self) -> F64 { F64(@drain.pair_time) / F64(@drain.usable_samples) }
 
+// What each bin of the pair spectrum adds to a line's net, if it's left where it is or moved up by
+// one, whichever adds more.
+fn Model.pair_terms(self, line: Line) -> List<F64> {
+  pairs = @pair_spectrum()
+  var weights = List.filled(pairs.size + 1, 0.0)
+  for bin in @window(line) { weights[bin] = 1.0 }
+  for bin in @flank(line, -1) { weights[bin] = -@background(line, 1.0, 0.0) }
+  for bin in @flank(line, 1) { weights[bin] = -@background(line, 0.0, 1.0) }
+
+  List.filled_by(pairs.size, bin => pairs[bin] * max(weights[bin], weights[bin + 1]))
+}
+
 // What's added to a line's pairs for X-rays under the threshold.
 fn Model.lifted(self, line: Line) -> F64 {
   var counts = 0.0, bin = @window(line)[0], spanned = 0
@@ -88,9 +100,10 @@ fn Model.check(self, line: Line, finding: Finding) {
   largest = max(gross, max(a * below, b * above))
   seconds = F64(@drain.usable_samples) / sample_rate
 
-  (pair_gross, pair_below, pair_above) = @sums(line, @pair_spectrum())
-  pairs = max(pair_gross - @background(line, pair_below, pair_above), 0.0) + @lifted(line)
-  largest_pairs = max(max(pair_gross, @lifted(line)), max(a * pair_below, b * pair_above))
+  // The terms make up three sums, one for the window and one for each flank.
+  terms = @pair_terms(line)
+  pairs = max(terms.sum(), 0.0) + @lifted(line)
+  largest_pairs = max(terms.sum(term => term.abs()) / 3.0, @lifted(line))
 
   expect is_near(finding.gross, gross, gross) and is_near(finding.net, net, largest)
   expect is_near(finding.background, background, max(a * below, b * above))

@@ -237,6 +237,32 @@ static void test_pairs_on_an_aluminium_pad_are_not_found(void) {
   xray_drop_Counter(&counter);
 }
 
+// The sum of a flank's bin numbers, and of the number that follows each unbroken run of them.
+typedef struct {
+  double bins, ends;
+} Flank;
+
+static Flank flank_from(int64_t bin, int direction, const bool *is_listed) {
+  Flank flank = {0, 0};
+  for (int size = 0; size < 1024; bin += direction) {
+    if (is_listed[bin]) continue;
+    size++;
+    flank.bins += bin;
+    if (is_listed[bin + 1] || (direction > 0 && size == 1024)) flank.ends += bin + 1;
+  }
+  return flank;
+}
+
+// Bin k of a flat histogram's pair spectrum is k + 1 times the count's square. That's a straight
+// line, so all that's left of it is the pairs that may have moved into the window or out of a flank.
+static double flat_pairs(const xray_Spectrum *s, xray_Line line, const bool *is_listed) {
+  Flank below = flank_from(line.from_ev, -1, is_listed), above = flank_from(line.from_ev, 1, is_listed);
+  double width = line.until_ev - line.from_ev, middle = (line.from_ev + line.until_ev - 1) / 2.0;
+  double b = width / 1024 * (1024 * middle - below.bins) / (above.bins - below.bins);
+  double moved = line.from_ev + (width / 1024 - b) * below.ends + b * above.ends;
+  return moved * s->bins.data[0] * s->bins.data[0] * s->pair_time / s->usable_samples;
+}
+
 // Reports on 128 evenly spaced lines in the largest histogram, which is flat.
 static void check_flat_report(int64_t count, int64_t first_ev, int64_t spacing, int64_t width) {
   static int64_t bins[1 << 20];
@@ -245,8 +271,11 @@ static void check_flat_report(int64_t count, int64_t first_ev, int64_t spacing, 
     .bins = {bins, 1 << 20, 0}, .ev_per_bin = 1, .usable_samples = 1LL << 61, .pair_time = 15,
   };
   xray_Line windows[128];
+  static bool is_listed[1 << 20];
+  memset(is_listed, false, sizeof is_listed);
   for (int n = 0; n < 128; n++) {
     windows[n] = (xray_Line){first_ev + spacing * n, first_ev + spacing * n + width};
+    memset(is_listed + windows[n].from_ev, true, width);
   }
 
   clock_t start = clock();
@@ -256,7 +285,8 @@ static void check_flat_report(int64_t count, int64_t first_ev, int64_t spacing, 
   EXPECT(report.kind == xray_FindingListOrRefusal_ok && report.ok.size == 128 && seconds < 10);
   for (int n = 0; n < 128; n++) {
     xray_Finding line = report.ok.data[n];
-    EXPECT(line.gross == (double)count * width && line.net == 0 && line.pairs == 0);
+    EXPECT(line.gross == (double)count * width && line.net == 0);
+    EXPECT(fabs(line.pairs / flat_pairs(&s, windows[n], is_listed) - 1) < 1e-9);
     EXPECT(line.verdict == xray_Verdict_not_found);
   }
   xray_drop_FindingList(&report.ok);
