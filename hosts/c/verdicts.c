@@ -137,6 +137,40 @@ static void test_pairs_are_not_found_in_wide_bins(bool is_full) {
   }
 }
 
+// Adds a drain to a running total.
+static void add(xray_Spectrum *total, const xray_Spectrum *more) {
+  xray_SpectrumOrBadSum sum = xray_Spectrum_plus(total, more);
+  EXPECT(sum.kind == xray_SpectrumOrBadSum_ok);
+  xray_drop_Spectrum(total);
+  *total = sum.ok;
+}
+
+// Adds 10 seconds of a weaker beam to a run.
+static void check_sum(const char *name, Run run, double weak_beam, Listing listing) {
+  xray_Spectrum total = count(run);
+  run.beam = weak_beam;
+  run.seconds = 10;
+  xray_Spectrum weak = count(run);
+  add(&total, &weak);
+  check_report(name, &total, listing);
+  xray_drop_Spectrum(&total);
+  xray_drop_Spectrum(&weak);
+}
+
+static void test_a_weak_run_does_not_hide_the_pairs_of_a_strong_one(bool is_full) {
+  Run run = run_of(pad, 2);
+  check_sum("the pad's sum", run, 0.05, pad_lines(8, DOUBTFUL));
+  if (!is_full) return;
+
+  check_sum("the pad and no beam", run, 0, pad_lines(8, DOUBTFUL));
+  Run limited = run;
+  limited.settings.start_limit = (xray_I16OrNone){.is_some = true, .value = 0};
+  check_sum("the pad's sum with a start limit", limited, 0.05, pad_lines(8, DOUBTFUL));
+
+  run.specimen.lines[3] = (Line){"Ag", 2984, 4000};
+  check_sum("real silver", run, 0.05, pad_lines(8, FOUND));
+}
+
 static int between(int low, int high) { return low + (int)(lrand48() % (high - low + 1)); }
 
 // Draws a strong line, which is often barely over the threshold. It may have a weaker one with it,
@@ -193,6 +227,7 @@ int main(int argc, char **argv) {
   test_carbon_is_not_taken_for_oxygen(is_full);
   test_aluminium_and_a_light_element_are_not_taken_for_silicon(is_full);
   test_pairs_are_not_found_in_wide_bins(is_full);
+  test_a_weak_run_does_not_hide_the_pairs_of_a_strong_one(is_full);
   test_nothing_absent_is_found_whatever_is_near_the_threshold();
   test_nothing_absent_is_found_whatever_the_bin_width();
   return failures > 0;
