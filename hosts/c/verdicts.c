@@ -220,6 +220,27 @@ static void test_nothing_absent_is_found_whatever_the_bin_width(void) {
   }
 }
 
+static void test_nothing_absent_is_found_whatever_weaker_run_is_added(void) {
+  srand48(seed);
+  for (int draw = 0; draw < 24; draw++) {
+    Run strong = draw_run_near_the_threshold(0.25);
+    strong.settings.slow_length = between(10, 60);
+    strong.settings.start_limit.is_some = between(0, 1);
+    strong.settings.start_limit.value = between(-15000, 26000);
+
+    Run weak = strong;
+    weak.beam = between(0, 2) ? between(1, 20) / 100.0 : 0;
+    weak.settings.slow_length = between(10, 60);
+
+    // Adding one drain many times is quicker than counting for longer.
+    xray_Spectrum total = count(strong), more = count(weak);
+    for (int times = between(1, 40); times > 0; times--) add(&total, &more);
+    check_nothing_is_above("any sum", &total, 8, strong.specimen.lines[0].ev);
+    xray_drop_Spectrum(&total);
+    xray_drop_Spectrum(&more);
+  }
+}
+
 int main(int argc, char **argv) {
   bool is_full = argc > 1;
   if (is_full) seed = strtoull(argv[1], NULL, 10);
@@ -230,5 +251,6 @@ int main(int argc, char **argv) {
   test_a_weak_run_does_not_hide_the_pairs_of_a_strong_one(is_full);
   test_nothing_absent_is_found_whatever_is_near_the_threshold();
   test_nothing_absent_is_found_whatever_the_bin_width();
+  test_nothing_absent_is_found_whatever_weaker_run_is_added();
   return failures > 0;
 }
