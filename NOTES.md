@@ -40,8 +40,8 @@
 
 ### Adding drains
 - A drain carries its pair time, which is `2 * (fast_length + rise_time) - 3` samples.
-- It also carries its threshold energy, which is `pulse_threshold * micro_ev_per_count` millionths of an eV. In a drain that the caller filled in, 0 or less means that there's none.
-- Adding two drains sums every count, samples included, into a new drain. Neither is changed, so a drain can be added to itself. Their start limits may differ. So may their threshold energies, and the sum has the higher.
+- It also carries its threshold energy, which is `pulse_threshold * micro_ev_per_count` millionths of an eV, and its pile-up time, which is `slow_length - fast_length` samples. In a drain that the caller filled in, 0 or less for either means that there's none.
+- Adding two drains sums every count, samples included, into a new drain. Neither is changed, so a drain can be added to itself. Their start limits may differ. So may their threshold energies, and the sum has the higher, and their pile-up times, and it has the shorter. If only one has either, the sum has that one's.
 - It's refused for the first of these: their bin widths differ, their bin counts differ, their pair times differ, or any one total would pass 2^62.
 
 ### Reporting lines

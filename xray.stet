@@ -124,6 +124,7 @@ export fn Counter.drain(edit self) -> Spectrum {
   claim result.pair_time == 2 * (@inspector.plan.fast_length + @inspector.plan.rise_time) - 3
   claim result.threshold_micro_ev
     == @inspector.plan.pulse_threshold * @inspector.plan.micro_ev_per_count
+  claim result.pile_up_time == @inspector.plan.slow_length - @inspector.plan.fast_length
 
   @inspector.drain()
 }

@@ -157,6 +157,7 @@ test "a pulse that's being measured during a drain goes into the next one" {
     ev_per_bin: 1,
     pair_time: 7,
     threshold_micro_ev: 20_000_000,
+    pile_up_time: 6,
   }
 }
 
@@ -366,6 +367,14 @@ test "a drain carries its threshold energy unrounded, and a sum has the higher" 
 
   odd = count([], Settings { ..typical, micro_ev_per_count: 4_000_001 })
   expect odd.threshold_micro_ev == 200_000_050
+}
+
+test "a drain carries its pile-up time, and a sum has the shorter of those that are known" {
+  (short, long) = (count([], typical), count([], Settings { ..typical, slow_length: 100 }))
+  unknown = Spectrum { ..long, pile_up_time: each(0, -1) }
+  expect short.pile_up_time == 36 and long.pile_up_time == 96
+  expect added(each([short, long], [long, short])).pile_up_time == 36
+  expect added(each([unknown, long], [long, unknown])).pile_up_time == 96
 }
 
 test "added drains give the same report as the single one" {

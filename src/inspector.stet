@@ -62,6 +62,7 @@ pub type Inspector {
   claim @counts.bins.size == @plan.bin_count and @counts.ev_per_bin == @plan.ev_per_bin
   claim @counts.pair_time == @plan.pulse_width()
   claim @counts.threshold_micro_ev == @plan.pulse_threshold * @plan.micro_ev_per_count
+  claim @counts.pile_up_time == @plan.min_spacing() - @plan.pulse_width()
   claim every method { @plan == old @plan }
   // No pulse waits past its time, or is still the earlier one when a third comes.
   claim if @earlier.is_waiting {

@@ -67,6 +67,10 @@ pub data Spectrum {
 
   // The pulse threshold's energy, in millionths of an eV, or 0 if that's unknown.
   threshold_micro_ev: Int = 0,
+
+  // X-rays pile up if they begin from pair_time samples apart to this many more. It's 0 if that's
+  // unknown.
+  pile_up_time: Int = 0,
 }
 
 pub spec fn Rejected.total(self) -> Int {
@@ -125,6 +129,7 @@ pub fn Spectrum.empty(plan: Plan) -> Spectrum {
     ev_per_bin: plan.ev_per_bin,
     pair_time: plan.pulse_width(),
     threshold_micro_ev: plan.pulse_threshold * plan.micro_ev_per_count,
+    pile_up_time: plan.min_spacing() - plan.pulse_width(),
   }
 }
 
@@ -209,10 +214,16 @@ spec fn Spectrum.is_sum_of(self, a: Spectrum, b: Spectrum) -> Bool {
     and @usable_samples == a.usable_samples + b.usable_samples
     and @unusable_samples == a.unusable_samples + b.unusable_samples
     and @threshold_micro_ev == max(a.threshold_micro_ev, b.threshold_micro_ev)
+    and @pile_up_time
+      == if a.pile_up_time > 0 and b.pile_up_time > 0 {
+        min(a.pile_up_time, b.pile_up_time)
+      } else {
+        max(a.pile_up_time, b.pile_up_time)
+      }
 }
 
-// Returns a new drain with the sum of each count and the higher threshold, and leaves these two as
-// they were. They may be the same one.
+// Returns a new drain with the sum of each count, the higher threshold and the shorter pile-up
+// time, and leaves these two as they were. They may be the same one.
 export fn Spectrum.plus(self, other: Spectrum) -> Spectrum fails BadSum {
   claim succeeds == (@is_shaped_like(other) and @fits_with(other))
   claim if succeeds { result.is_sum_of(self, other) }
@@ -235,7 +246,12 @@ export fn Spectrum.plus(self, other: Spectrum) -> Spectrum fails BadSum {
     unusable_samples: add_counts(@unusable_samples, other.unusable_samples),
     pair_time: @pair_time,
     threshold_micro_ev: max(@threshold_micro_ev, other.threshold_micro_ev),
+    pile_up_time: shorter_known(@pile_up_time, other.pile_up_time),
   }
+}
+
+fn shorter_known(a: Int, b: Int) -> Int {
+  if min(a, b) > 0 { min(a, b) } else { max(a, b) }
 }
 
 fn Rejected.plus(self, other: Rejected) -> Rejected fails BadSum {
