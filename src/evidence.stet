@@ -73,7 +73,7 @@ fn Weights.variance(self, sums: Sums) -> Integer {
 }
 
 // A line's figures before rounding. They're times the divisor, as the weights give them, and the
-// pairs are also times the usable samples.
+// pairs are also times the busy samples.
 pub type Evidence {
   gross: Integer,
   background: Integer,
@@ -82,6 +82,7 @@ pub type Evidence {
   pairs: Integer,
   divisor: Int,
   usable_samples: Count,
+  busy_samples: Count,
 }
 
 pub spec fn Evidence.figures(self) -> Figures {
@@ -93,6 +94,7 @@ pub spec fn Evidence.figures(self) -> Figures {
     pairs: @pairs.value(),
     divisor: @divisor,
     usable_samples: @usable_samples,
+    busy_samples: @busy_samples,
   }
 }
 
@@ -106,8 +108,14 @@ pub proof fn Evidence.equals_by_figures(self, other: Evidence) {
   @pairs.equals_by_value(other.pairs)
 }
 
-pub fn Evidence.new(drain: Spectrum, region: Region, edit pairs: PairSpectrum) -> Evidence {
+pub fn Evidence.new(
+  drain: Spectrum,
+  busy_samples: Count,
+  region: Region,
+  edit pairs: PairSpectrum,
+) -> Evidence {
   proved require pairs.counts == drain.bins, region.fits(drain.bins.size), drain.ev_per_bin >= 1
+  proved require busy_samples == drain.busy_samples()
   claim result.figures() == figures_of(drain, region)
   claim pairs.counts == old pairs.counts
 
@@ -140,6 +148,7 @@ pub fn Evidence.new(drain: Spectrum, region: Region, edit pairs: PairSpectrum) -
     pairs: allowance.mul_int(drain.pair_time),
     divisor: weights.divisor,
     usable_samples: drain.usable_samples,
+    busy_samples,
   }
 }
 
@@ -167,8 +176,8 @@ fn sum_of(counts: [Count], bins: [Bin]) -> Integer {
 fn Evidence.verdict(self) -> Verdict {
   claim result == @figures().verdict()
 
-  excess = @net.mul_int(@usable_samples).sub(@pairs)
-  variance = @variance.mul_int(@usable_samples).mul_int(@usable_samples)
+  excess = @net.mul_int(@busy_samples).sub(@pairs)
+  variance = @variance.mul_int(@busy_samples).mul_int(@busy_samples)
   if is_over_three_errors(excess, variance) { return :found }
   if is_over_three_errors(@net, @variance) { :doubtful } else { :not_found }
 }
@@ -190,7 +199,7 @@ pub fn Evidence.finding(self, sample_rate: F64) -> Finding {
     error,
     rate: net * sample_rate / usable_samples,
     rate_error: error * sample_rate / usable_samples,
-    pairs: rounded(@pairs) / divisor / usable_samples,
+    pairs: rounded(@pairs) / divisor / F64(@busy_samples),
     verdict: @verdict(),
   }
 }

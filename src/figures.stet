@@ -6,7 +6,7 @@ import ./regions { Bin, Region }
 import ./spectrum { Count, Spectrum }
 
 // Each figure is a fraction, so these are their numerators. The background and the net are over the
-// divisor, the variance is over its square, and the pairs are over it and the usable samples.
+// divisor, the variance is over its square, and the pairs are over it and the busy samples.
 pub spec data Figures {
   gross: Int,
   background: Int,
@@ -15,6 +15,7 @@ pub spec data Figures {
   pairs: Int,
   divisor: Int,
   usable_samples: Int,
+  busy_samples: Int,
 }
 
 // With flanks of F bins whose numbers add up to L and U, and whose counts add up to A and B, the
@@ -77,13 +78,14 @@ pub spec fn figures_of(drain: Spectrum, region: Region) -> Figures {
     pairs: (max(pair_net, 0) + divisor * lifted) * drain.pair_time,
     divisor,
     usable_samples: drain.usable_samples,
+    busy_samples: drain.busy_samples(),
   }
 }
 
 // Both sides of each comparison are squared, so that there's no root to take.
 pub spec fn Figures.verdict(self) -> Verdict {
-  excess = @net * @usable_samples - @pairs
-  if excess > 0 and excess * excess > 9 * @variance * @usable_samples * @usable_samples {
+  excess = @net * @busy_samples - @pairs
+  if excess > 0 and excess * excess > 9 * @variance * @busy_samples * @busy_samples {
     return :found
   }
 

@@ -71,11 +71,12 @@ export fn report(drain: Spectrum, sample_rate: F64, flank_size: Int, lines: [Lin
   if drain.usable_samples == 0 { fail Refusal { reason: :no_usable_time } }
 
   regions = find_regions(Scale { ev_per_bin, bin_count }, lines, flank)
+  busy_samples = drain.busy_samples()
   var pairs = PairSpectrum.new(drain.bins), findings = List<Finding>()
   for at, region in regions {
     invariant pairs.counts == drain.bins and findings.size == at
 
-    findings.push(Evidence.new(drain, region, edit pairs).finding(sample_rate))
+    findings.push(Evidence.new(drain, busy_samples, region, edit pairs).finding(sample_rate))
   }
 
   findings

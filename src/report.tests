@@ -1,5 +1,5 @@
 import ./evidence { Verdict }
-import ./spectrum { Count, max_count }
+import ./spectrum { Count, Rejected, max_count }
 
 // One usable second, in 400 bins of 10 eV.
 fn drain_of(count_in: fn(Int) -> Count) -> Spectrum {
@@ -83,6 +83,32 @@ test "the bins that span the threshold energy below a window add to its pairs" {
   drain = Spectrum { ..counts, detected: 82_000, samples: 40_000_000, threshold_micro_ev }
   line = findings(drain, each([(1690, 1730)], [(1690, 1730), (1460, 1500)]))[0]
   expect (line.net, line.pairs, line.verdict) == (2000.0, pairs, verdict)
+}
+
+// 8,000 of 88,000 pulses piled up, which is a rate of ln(1.1) / 72 a sample.
+test "pairs go by the pile-ups, once those show a higher rate than the usable time does" {
+  (usable_samples, busy_samples) =
+    each((40_000_000, 40_000_000), (80_000_000, 60_434_258), (max_count, 60_434_258))
+  counts = Spectrum { ..peaks([(148, 80_000)]), usable_samples, threshold_micro_ev: 250_000_000 }
+  drain = Spectrum { ..counts, rejected: Rejected { pile_up: 8000 }, pile_up_time: 36 }
+  for line in findings(drain, [(1690, 1730), (2940, 2980)]) {
+    expect line.pairs == 80_000.0 * 80_000.0 * 15.0 / F64(busy_samples)
+  }
+}
+
+test "pile-ups of any number give a busy time, however few pulses were measured" {
+  (count, past_limit) = (each(0, 1, max_count), each(0, max_count))
+  rejected = Rejected { pile_up: each(1, max_count), above_range: count, past_limit }
+  pile_up_time = each(Int.min_value(), 0, 1, Int.max_value())
+  drain = Spectrum {
+    ..drain_of(_ => count),
+    rejected,
+    pile_up_time,
+    usable_samples: each(1, max_count),
+  }
+
+  line = findings(drain, [(1000, 1040)])[0]
+  expect line.net == 0.0 and line.pairs.is_finite() and line.verdict == :not_found
 }
 
 test "a net has to be more than three errors" {

@@ -5,7 +5,7 @@ import ../src/evidence { Finding, Verdict }
 import ../src/refusal { Refusal }
 import ../src/regions { Line }
 import ../src/report { report }
-import ../src/spectrum { Count, Spectrum }
+import ../src/spectrum { Count, Rejected, Spectrum, max_count }
 
 const sample_rate = 62.5e6
 
@@ -59,7 +59,16 @@ fn Model.pair_spectrum(self) -> List<F64> {
   pairs.map(sum => sum * @pair_share())
 }
 
-fn Model.pair_share(self) -> F64 { F64(@drain.pair_time) / F64(@drain.usable_samples) }
+fn Model.pair_share(self) -> F64 { F64(@drain.pair_time) / @busy_samples() }
+
+fn Model.busy_samples(self) -> F64 {
+  (rejected, usable) = (@drain.rejected, F64(@drain.usable_samples))
+  if rejected.pile_up == 0 or @drain.pile_up_time <= 0 { return usable }
+
+  measured = (@drain.bins + [rejected.below_range, rejected.above_range]).sum(count => F64(count))
+  piled_up = (F64(rejected.pile_up) / (measured + F64(rejected.past_limit))).log1p()
+  (2.0 * F64(@drain.pile_up_time) * measured / piled_up).floor().clamp(1.0, usable)
+}
 
 // What each bin of the pair spectrum adds to a line's net, if it's left where it is or moved up by
 // one, whichever adds more.
@@ -130,10 +139,18 @@ fn random_model(edit rng: random.Rng) -> Model {
   (size, ev_per_bin, most) = (20 + rng.below(60), 1 + rng.below(7), 1 << rng.below(63))
   bins: List<Count> =
     List.filled_by(size, _ => rng.below(if rng.chance(0.2) { most } else { most / 50 + 2 }))
-  usable_samples = 1 + rng.below(most)
+  longest = if rng.chance(0.5) { most } else { min(most, max_count / 1000) * 1000 }
+  usable_samples = 1 + rng.below(longest)
   var drain = Spectrum { bins, ev_per_bin, pair_time: 1 + rng.below(3), usable_samples }
   if rng.chance(0.5) {
     drain.threshold_micro_ev = rng.below(30) * 1_000_000 + rng.between(-1, 1)
+  }
+
+  drain.pile_up_time = rng.between(-1, 3)
+  drain.rejected = Rejected {
+    pile_up: rng.below(most),
+    above_range: rng.below(most),
+    past_limit: rng.below(most),
   }
 
   var lines = List<Line>(), ev = rng.below(15 * ev_per_bin)
