@@ -2,6 +2,7 @@
 //
 // With no argument, it runs the quicker tests. Given a seed, it runs all of them with that seed.
 #include <math.h>
+#include <string.h>
 
 #include "harness.h"
 
@@ -171,6 +172,53 @@ static void test_a_weak_run_does_not_hide_the_pairs_of_a_strong_one(bool is_full
   check_sum("real silver", run, 0.05, pad_lines(8, FOUND));
 }
 
+static Run noisy_run(double per_second, double seconds, double leakage, int threshold) {
+  Run run = run_of((Specimen){{{"Al", 1487, per_second}, {"Fe", 6404, per_second}}}, seconds);
+  run.leakage = leakage;
+  run.settings.pulse_threshold = threshold;
+  return run;
+}
+
+// Returns whether the report was refused for noise. If not, aluminium and iron have to be within 1%
+// and so many errors of these rates.
+static bool is_refused_or_true(Run run, const double rates[2], double errors) {
+  xray_Spectrum s = count(run);
+  const xray_Line lines[] = {{1337, 1637}, {6254, 6554}};
+  xray_FindingListOrRefusal report = xray_report(&s, SAMPLE_RATE, 8, (xray_LineSlice){lines, 2});
+  xray_drop_Spectrum(&s);
+  if (report.kind == xray_FindingListOrRefusal_failed) {
+    xray_Text message = xray_Refusal_message(&report.failed);
+    EXPECT(message.size > 5 && memcmp(message.data, "noise", 5) == 0);
+    xray_drop_Text(&message);
+    return true;
+  }
+
+  for (int i = 0; i < 2; i++) {
+    xray_Finding line = report.ok.data[i];
+    if (fabs(line.rate - rates[i]) <= 0.01 * rates[i] + errors * line.rate_error) continue;
+
+    fprintf(stderr, "leakage %g, threshold %d: %s reads %.0f +- %.0f, and not %.0f\n", run.leakage,
+            (int)run.settings.pulse_threshold, run.specimen.lines[i].name, line.rate,
+            line.rate_error, rates[i]);
+    failures++;
+  }
+  xray_drop_FindingList(&report.ok);
+  return false;
+}
+
+static void test_a_noisy_run_is_refused(bool is_full) {
+  const struct {
+    double leakage;
+    int threshold;
+    bool is_refused;
+  } rows[] = {{4, 50, true},  {3.5, 50, true},  {0.1, 25, true}, {0.1, 20, true},
+              {2, 50, false}, {0.1, 30, false}, {4, 80, false}};
+  for (int i = 0; i < (is_full ? 7 : 1); i++) {
+    Run run = noisy_run(15000, 10, rows[i].leakage, rows[i].threshold);
+    EXPECT(is_refused_or_true(run, (double[]){15018, 14655}, 0) == rows[i].is_refused);
+  }
+}
+
 static int between(int low, int high) { return low + (int)(lrand48() % (high - low + 1)); }
 
 // Draws a strong line, which is often barely over the threshold. It may have a weaker one with it,
@@ -249,6 +297,7 @@ int main(int argc, char **argv) {
   test_aluminium_and_a_light_element_are_not_taken_for_silicon(is_full);
   test_pairs_are_not_found_in_wide_bins(is_full);
   test_a_weak_run_does_not_hide_the_pairs_of_a_strong_one(is_full);
+  test_a_noisy_run_is_refused(is_full);
   test_nothing_absent_is_found_whatever_is_near_the_threshold();
   test_nothing_absent_is_found_whatever_the_bin_width();
   test_nothing_absent_is_found_whatever_weaker_run_is_added();
