@@ -9,11 +9,4 @@ cc -O2 -Wall -Wextra -Werror -iquote $out hosts/c/verdicts.c hosts/c/detector.c 
   -lm -o $out/verdicts
 
 if [ $# -eq 0 ]; then exec $out/verdicts; fi
-
-pids= status=0
-for seed; do
-  $out/verdicts "$seed" &
-  pids="$pids $!"
-done
-for pid in $pids; do wait "$pid" || status=1; done
-exit $status
+for seed; do $out/verdicts "$seed"; done

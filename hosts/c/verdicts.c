@@ -3,9 +3,12 @@
 // With no argument, it runs the quicker tests. Given a seed, it runs all of them with that seed.
 #include <math.h>
 #include <string.h>
+#include <sys/wait.h>
+#include <unistd.h>
 
 #include "harness.h"
 
+static bool is_full;
 static uint64_t seed;
 static int failures;
 
@@ -76,7 +79,7 @@ static void check_run(const char *name, Run run, Listing listing) {
   xray_drop_Spectrum(&s);
 }
 
-static void test_carbon_is_not_taken_for_oxygen(bool is_full) {
+static void test_carbon_is_not_taken_for_oxygen(void) {
   Listing listing = {8, 2, {{167, 387}, {415, 635}}, {FOUND, DOUBTFUL}};
   Run carbon = run_of((Specimen){{{"C", 277, 100000}}}, 10);
   check_run("carbon", carbon, listing);
@@ -92,7 +95,7 @@ static void test_carbon_is_not_taken_for_oxygen(bool is_full) {
   check_run("real oxygen", run_of((Specimen){{{"C", 277, 90000}, {"O", 525, 10000}}}, 10), listing);
 }
 
-static void test_aluminium_and_a_light_element_are_not_taken_for_silicon(bool is_full) {
+static void test_aluminium_and_a_light_element_are_not_taken_for_silicon(void) {
   Listing listing = {8, 2, {{1377, 1597}, {1630, 1850}}, {FOUND, DOUBTFUL}};
   Run sooty = run_of((Specimen){{{"Al", 1487, 50000}, {"C", 277, 5000}}}, 10);
   sooty.settings.pulse_threshold = 100;
@@ -122,7 +125,7 @@ static Run in_bins_of(int ev_per_bin, Run run) {
   return run;
 }
 
-static void test_pairs_are_not_found_in_wide_bins(bool is_full) {
+static void test_pairs_are_not_found_in_wide_bins(void) {
   check_run("the pad in wide bins", in_bins_of(100, run_of(pad, 2)), pad_lines(1, DOUBTFUL));
   if (!is_full) return;
 
@@ -158,7 +161,7 @@ static void check_sum(const char *name, Run run, double weak_beam, Listing listi
   xray_drop_Spectrum(&weak);
 }
 
-static void test_a_weak_run_does_not_hide_the_pairs_of_a_strong_one(bool is_full) {
+static void test_a_weak_run_does_not_hide_the_pairs_of_a_strong_one(void) {
   Run run = run_of(pad, 2);
   check_sum("the pad's sum", run, 0.05, pad_lines(8, DOUBTFUL));
   if (!is_full) return;
@@ -206,7 +209,7 @@ static bool is_refused_or_true(Run run, const double rates[2], double errors) {
   return false;
 }
 
-static void test_a_noisy_run_is_refused(bool is_full) {
+static void test_a_noisy_run_is_refused(void) {
   const struct {
     double leakage;
     int threshold;
@@ -245,7 +248,6 @@ static void check_nothing_is_above(const char *name, const xray_Spectrum *s, int
 }
 
 static void test_nothing_absent_is_found_whatever_is_near_the_threshold(void) {
-  srand48(seed);
   for (int draw = 0; draw < 24; draw++) {
     Run run = draw_run_near_the_threshold(0.5);
     xray_Spectrum s = count(run);
@@ -255,7 +257,6 @@ static void test_nothing_absent_is_found_whatever_is_near_the_threshold(void) {
 }
 
 static void test_nothing_absent_is_found_whatever_the_bin_width(void) {
-  srand48(seed);
   for (int draw = 0; draw < 24; draw++) {
     int ev_per_bin = between(1, 200), flank_size = between(1, 8);
     Line strong = {.name = "strong"};
@@ -269,7 +270,6 @@ static void test_nothing_absent_is_found_whatever_the_bin_width(void) {
 }
 
 static void test_nothing_absent_is_found_whatever_weaker_run_is_added(void) {
-  srand48(seed);
   for (int draw = 0; draw < 24; draw++) {
     Run strong = draw_run_near_the_threshold(0.25);
     strong.settings.slow_length = between(10, 60);
@@ -289,17 +289,32 @@ static void test_nothing_absent_is_found_whatever_weaker_run_is_added(void) {
   }
 }
 
+static void (*const tests[])(void) = {
+  test_carbon_is_not_taken_for_oxygen,
+  test_aluminium_and_a_light_element_are_not_taken_for_silicon,
+  test_pairs_are_not_found_in_wide_bins,
+  test_a_weak_run_does_not_hide_the_pairs_of_a_strong_one,
+  test_a_noisy_run_is_refused,
+  test_nothing_absent_is_found_whatever_is_near_the_threshold,
+  test_nothing_absent_is_found_whatever_the_bin_width,
+  test_nothing_absent_is_found_whatever_weaker_run_is_added,
+};
+
+// The detector is slow to simulate, so each test has a process of its own.
 int main(int argc, char **argv) {
-  bool is_full = argc > 1;
+  is_full = argc > 1;
   if (is_full) seed = strtoull(argv[1], NULL, 10);
 
-  test_carbon_is_not_taken_for_oxygen(is_full);
-  test_aluminium_and_a_light_element_are_not_taken_for_silicon(is_full);
-  test_pairs_are_not_found_in_wide_bins(is_full);
-  test_a_weak_run_does_not_hide_the_pairs_of_a_strong_one(is_full);
-  test_a_noisy_run_is_refused(is_full);
-  test_nothing_absent_is_found_whatever_is_near_the_threshold();
-  test_nothing_absent_is_found_whatever_the_bin_width();
-  test_nothing_absent_is_found_whatever_weaker_run_is_added();
+  for (size_t i = 0; i < sizeof tests / sizeof *tests; i++) {
+    pid_t child = fork();
+    EXPECT(child >= 0);
+    if (child > 0) continue;
+
+    srand48(seed);
+    tests[i]();
+    return failures > 0;
+  }
+
+  for (int status; wait(&status) > 0;) failures += status != 0;
   return failures > 0;
 }
