@@ -182,16 +182,17 @@ static Run noisy_run(double per_second, double seconds, double leakage, int thre
   return run;
 }
 
-// Returns whether the report was refused for noise. If not, aluminium and iron have to be within 1%
-// and so many errors of these rates.
+// Returns whether the report was refused. That has to be for noise, unless the noise left no usable
+// time. If it wasn't, aluminium and iron have to be within 1% and so many errors of these rates.
 static bool is_refused_or_true(Run run, const double rates[2], double errors) {
   xray_Spectrum s = count(run);
   const xray_Line lines[] = {{1337, 1637}, {6254, 6554}};
   xray_FindingListOrRefusal report = xray_report(&s, SAMPLE_RATE, 8, (xray_LineSlice){lines, 2});
+  const char *why = s.usable_samples > 0 ? "noise" : "the drain has no usable time";
   xray_drop_Spectrum(&s);
   if (report.kind == xray_FindingListOrRefusal_failed) {
     xray_Text message = xray_Refusal_message(&report.failed);
-    EXPECT(message.size > 5 && memcmp(message.data, "noise", 5) == 0);
+    EXPECT(message.size >= strlen(why) && memcmp(message.data, why, strlen(why)) == 0);
     xray_drop_Text(&message);
     return true;
   }
@@ -289,6 +290,18 @@ static void test_nothing_absent_is_found_whatever_weaker_run_is_added(void) {
   }
 }
 
+static void test_a_report_is_refused_or_true_whatever_the_noise(void) {
+  int refused = 0;
+  for (int draw = 0; draw < 32; draw++) {
+    int per_second = between(10000, 50000), threshold = between(15, 60);
+    Run run = noisy_run(per_second, 0.5, between(0, 40) / 10.0, threshold);
+
+    // Iron loses 2.3% to resets and to the edges of its window.
+    refused += is_refused_or_true(run, (double[]){per_second, 0.977 * per_second}, 4);
+  }
+  EXPECT(5 <= refused && refused <= 27);
+}
+
 static void (*const tests[])(void) = {
   test_carbon_is_not_taken_for_oxygen,
   test_aluminium_and_a_light_element_are_not_taken_for_silicon,
@@ -298,6 +311,7 @@ static void (*const tests[])(void) = {
   test_nothing_absent_is_found_whatever_is_near_the_threshold,
   test_nothing_absent_is_found_whatever_the_bin_width,
   test_nothing_absent_is_found_whatever_weaker_run_is_added,
+  test_a_report_is_refused_or_true_whatever_the_noise,
 };
 
 // The detector is slow to simulate, so each test has a process of its own.
