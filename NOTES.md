@@ -52,6 +52,7 @@
 - The allowance for X-rays under the threshold takes the bins just below the window that span the threshold energy, rounded up to whole bins, whether or not they're in another window. It's their counts, times the histogram's total, times the pair time, over the busy samples. If the histogram begins sooner, it takes the bins that there are.
 - The pair spectrum is also over the busy samples. They're the usable samples, or if it's less, 2WM / ln(1 + P / (M + L)), rounded down, and at least 1. W is the pile-up time, M counts the pulses in a bin or below or above range, P those that piled up, and L those past the limit. With no pile-ups or no pile-up time, they're the usable samples.
 - A line is found if its net less pairs is more than three errors, else doubtful if its net is, else not found. That's decided before any rounding, but for that of the busy samples. A figure may be off by a billionth of the largest term in it.
-- A report is refused for the first of these: a number out of range, no usable time, the first line whose window is empty or shares a bin with an earlier one, and the first line without two full flanks. Lines are numbered from 0, as in C.
+- A report is refused for the first of these: a number out of range, no usable time, noise, the first line whose window is empty or shares a bin with an earlier one, and the first line without two full flanks. Lines are numbered from 0, as in C.
+- It's refused for noise if the count below range, times the pair time, times 500, is more than the usable samples. Such a drain can still be drained and added, and isn't held to rule 6.
 - The numbers are checked in this order: the sample rate, the flank size, the number of lines, and the drain's bin width, bin count and pair time. The bin width and the bin count have the ranges of their settings, and the pair time has to be at least 1.
 - In a drain that the caller filled in, the counts needn't add up. But one that's negative or over 2^62 aborts either call, as a bad `polarity` does.

@@ -1,7 +1,8 @@
 // Why a report wasn't made.
 
-// What was wrong. A report is refused for the first of these that applies, except that an empty
-// window and a shared bin are looked for together, a line at a time.
+// What was wrong. A report is refused for the first of these that applies, except that noise comes
+// just after no usable time, and that an empty window and a shared bin are looked for together, a
+// line at a time.
 pub table BadReport | rule: Str {
   sample_rate       | "sample_rate must be from 1 to 10000000000"
   flank_size        | "flank_size must be from 1 to 1024"
@@ -13,6 +14,7 @@ pub table BadReport | rule: Str {
   empty_window      | "its window is empty"
   shared_bin        | "its window shares a bin with an earlier line's"
   short_flank       | "it doesn't have two full flanks"
+  noise             | "noise may be setting off pulses, so raise the pulse threshold"
 }
 
 pub data Refusal {

@@ -51,6 +51,7 @@ export fn report(drain: Spectrum, sample_rate: F64, flank_size: Int, lines: [Lin
       and 1 <= lines.size <= 128
       and drain.pair_time >= 1
       and drain.usable_samples > 0
+      and drain.rejected.below_range * drain.pair_time * 500 <= drain.usable_samples
       and scale_of(drain) is some(scale)
       and scale.has_room(lines, flank_size))
   claim if succeeds {
@@ -69,6 +70,11 @@ export fn report(drain: Spectrum, sample_rate: F64, flank_size: Int, lines: [Lin
   bin_count = BinCount.of(drain.bins.size) else fail Refusal { reason: :bin_count }
   if drain.pair_time < 1 { fail Refusal { reason: :pair_time } }
   if drain.usable_samples == 0 { fail Refusal { reason: :no_usable_time } }
+
+  // A pulse that noise sets off has no height, so about half of those are below range.
+  if drain.rejected.below_range > drain.usable_samples / 500 / drain.pair_time {
+    fail Refusal { reason: :noise }
+  }
 
   regions = find_regions(Scale { ev_per_bin, bin_count }, lines, flank)
   busy_samples = drain.busy_samples()

@@ -138,7 +138,13 @@ test "the fullest bins cancel exactly" {
 
 // Each number is out of range until the ones before it have been refused.
 test "a report is refused for the first thing that's wrong" {
-  var drain = Spectrum { bins: [], ev_per_bin: 0, pair_time: 0 }
+  var drain = Spectrum {
+    bins: [],
+    ev_per_bin: 0,
+    pair_time: 0,
+    rejected: Rejected { below_range: 1 },
+  }
+
   line = Line { from_ev: 500, until_ev: 500 }
   expect report(drain, 0.0, 0, []) fails Refusal { reason: :sample_rate, line: none }
   expect report(drain, 1.0, 0, []) fails Refusal { reason: :flank_size, line: none }
@@ -151,7 +157,30 @@ test "a report is refused for the first thing that's wrong" {
   drain.pair_time = 1
   expect report(drain, 1.0, 1, [line]) fails Refusal { reason: :no_usable_time, line: none }
   drain.usable_samples = 1
+  expect report(drain, 1.0, 1, [line]) fails Refusal { reason: :noise, line: none }
+  drain.rejected.below_range = 0
   expect report(drain, 1.0, 1, [line]) fails Refusal { reason: :empty_window, line: 0 }
+}
+
+fn noisy(below_range: Count, usable_samples: Count = 7_500_000) -> Spectrum {
+  Spectrum { ..peaks([]), rejected: Rejected { below_range }, usable_samples }
+}
+
+test "a report is refused if too many pulses are below range" {
+  line = each((1000, 1040), (500, 500))
+  expect findings(noisy(1000), [(1000, 1040)]) succeeds
+  expect findings(noisy(each(1001, max_count)), [line]) fails Refusal { reason: :noise, line: none }
+  expect findings(noisy(1000, 7_499_999), [line]) fails Refusal { reason: :noise, .. }
+  expect findings(noisy(1001, 0), [line]) fails Refusal { reason: :no_usable_time, .. }
+
+  slowest = Spectrum { ..noisy(1, max_count), pair_time: Int.max_value() }
+  expect findings(slowest, [line]) fails Refusal { reason: :noise, .. }
+  expect Refusal { reason: :noise }.message()
+    == "noise may be setting off pulses, so raise the pulse threshold"
+}
+
+test "a noisy drain can still be added" {
+  expect noisy(1001).plus(noisy(1001)) == noisy(2002, 15_000_000)
 }
 
 test "each number is accepted up to its limit, and no further" {

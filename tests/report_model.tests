@@ -30,6 +30,10 @@ fn Model.flank(self, line: Line, direction: Int) -> List<Int> {
 }
 
 fn Model.refusal(self) -> Refusal? {
+  if i128(@drain.rejected.below_range) * @drain.pair_time * 500 > @drain.usable_samples {
+    return Refusal { reason: :noise }
+  }
+
   for at, line in @lines {
     earlier = @lines[..at].flat_map(other => @window(other))
     if @window(line).is_empty() { return Refusal { reason: :empty_window, line: at } }
@@ -149,6 +153,7 @@ fn random_model(edit rng: random.Rng) -> Model {
   drain.pile_up_time = rng.between(-1, 3)
   drain.rejected = Rejected {
     pile_up: rng.below(most),
+    below_range: if rng.chance(0.3) { rng.below(usable_samples / 500 + 2) } else { 0 },
     above_range: rng.below(most),
     past_limit: rng.below(most),
   }
@@ -190,7 +195,9 @@ test "a report agrees with the model, in any order of its lines" (seed: u32) {
 test "a report agrees with the model on spectra that meet every outcome" {
   var rng = random.new(1), outcomes = List<Text>()
   for _ in 0..500 { outcomes += compare(edit rng) }
-  for name in ["found", "doubtful", "not_found", "empty_window", "shared_bin", "short_flank"] {
+  for name in [
+    "found", "doubtful", "not_found", "empty_window", "shared_bin", "short_flank", "noise",
+  ] {
     expect outcomes.count(outcome => outcome == name) >= 5
   }
 }
