@@ -141,6 +141,17 @@ static void test_pairs_are_not_found_in_wide_bins(void) {
   }
 }
 
+static void test_pairs_are_not_found_in_a_window_that_cuts_their_peak(void) {
+  Run run = run_of((Specimen){{{"pure", 808, 187667}}}, 2);
+  run.settings.pulse_threshold = 92;
+  run.settings.slow_length = 20;
+  check_run("half a peak", run, (Listing){8, 2, {{668, 948}, {1398, 1618}}, {FOUND, ABSENT}});
+
+  run = run_of((Specimen){{{"Al", 1487, 100000}}}, 6);
+  run.settings.slow_length = 15;
+  check_run("half a peak", run, (Listing){8, 2, {{1317, 1647}, {2630, 2990}}, {FOUND, ABSENT}});
+}
+
 // Adds a drain to a running total.
 static void add(xray_Spectrum *total, const xray_Spectrum *more) {
   xray_SpectrumOrBadSum sum = xray_Spectrum_plus(total, more);
@@ -306,6 +317,7 @@ static void (*const tests[])(void) = {
   test_carbon_is_not_taken_for_oxygen,
   test_aluminium_and_a_light_element_are_not_taken_for_silicon,
   test_pairs_are_not_found_in_wide_bins,
+  test_pairs_are_not_found_in_a_window_that_cuts_their_peak,
   test_a_weak_run_does_not_hide_the_pairs_of_a_strong_one,
   test_a_noisy_run_is_refused,
   test_nothing_absent_is_found_whatever_is_near_the_threshold,
