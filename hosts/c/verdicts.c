@@ -254,7 +254,7 @@ static Run draw_run_near_the_threshold(double seconds) {
 // The strong line is found, and nothing is in any window from there to past twice its energy.
 static void check_nothing_is_above(const char *name, const xray_Spectrum *s, int flank_size, int ev) {
   xray_Line strong = {ev - 130 - s->ev_per_bin, ev + 140};
-  for (int64_t from = strong.until_ev; from < 2 * ev + 200; from += 50) {
+  for (int64_t from = strong.until_ev; from < 2 * ev + 200; from += 10) {
     check_report(name, s, (Listing){flank_size, 2, {strong, {from, from + 220}}, {FOUND, ABSENT}});
   }
 }
@@ -268,15 +268,17 @@ static void test_nothing_absent_is_found_whatever_is_near_the_threshold(void) {
   }
 }
 
-static void test_nothing_absent_is_found_whatever_the_bin_width(void) {
-  for (int draw = 0; draw < 24; draw++) {
-    int ev_per_bin = between(1, 200), flank_size = between(1, 8);
+static void test_nothing_absent_is_found_whatever_the_bins_and_the_filter(void) {
+  for (int draw = 0; draw < 48; draw++) {
+    int ev_per_bin = between(1, draw % 2 ? 200 : 20), flank_size = between(1, draw % 2 ? 8 : 20);
     Line strong = {.name = "strong"};
     strong.ev = flank_size * ev_per_bin + between(600, 2000);
     strong.per_second = between(50000, 300000);
 
-    xray_Spectrum s = count(in_bins_of(ev_per_bin, run_of((Specimen){{strong}}, 0.5)));
-    check_nothing_is_above("any bin width", &s, flank_size, strong.ev);
+    Run run = in_bins_of(ev_per_bin, run_of((Specimen){{strong}}, 0.5));
+    run.settings.slow_length = between(10, 60);
+    xray_Spectrum s = count(run);
+    check_nothing_is_above("any bins", &s, flank_size, strong.ev);
     xray_drop_Spectrum(&s);
   }
 }
@@ -321,7 +323,7 @@ static void (*const tests[])(void) = {
   test_a_weak_run_does_not_hide_the_pairs_of_a_strong_one,
   test_a_noisy_run_is_refused,
   test_nothing_absent_is_found_whatever_is_near_the_threshold,
-  test_nothing_absent_is_found_whatever_the_bin_width,
+  test_nothing_absent_is_found_whatever_the_bins_and_the_filter,
   test_nothing_absent_is_found_whatever_weaker_run_is_added,
   test_a_report_is_refused_or_true_whatever_the_noise,
 };
