@@ -47,8 +47,8 @@
 ### Reporting lines
 - A report takes a drain, a sample rate from 1 to 10^10 a second, which needn't be whole, a flank size from 1 to 1,024 bins, and 1 to 128 lines. It changes nothing, and answers in the order given.
 - A line's window is the bins that start at or above its first energy, and below its second. Any two whole energies may be given, even outside the histogram. Its flanks are the nearest bins on each side, a flank size of each, that are in no listed line's window.
-- The background is the straight line through each flank's mean bin number and mean count, summed over the window. Pairs is the line's net in the pair spectrum, or 0 if that's negative, plus an allowance for X-rays under the threshold. It isn't taken off the net or the rate.
-- A pair from bins i and j may land in bin i + j or the next, and is taken to be in whichever gives the line the larger net.
+- The background is the straight line through each flank's mean bin number and mean count, summed over the window.
+- A pair from bins i and j may land in bin i + j or the next. A line's pairs are all those that may land in its window, less a level background of those that must land in its emptier flank, or 0 if that's negative. An allowance for X-rays under the threshold is then added. Pairs isn't taken off the net or the rate.
 - The allowance for X-rays under the threshold takes the bins just below the window that span the threshold energy, rounded up to whole bins, whether or not they're in another window. It's their counts, times the histogram's total, times the pair time, over the busy samples. If the histogram begins sooner, it takes the bins that there are.
 - The pair spectrum is also over the busy samples. They're the usable samples, or if it's less, 2WM / ln(1 + P / (M + L)), rounded down, and at least 1. W is the pile-up time, M counts the pulses in a bin or below or above range, P those that piled up, and L those past the limit. With no pile-ups or no pile-up time, they're the usable samples.
 - A line is found if its net less pairs is more than three errors, else doubtful if its net is, else not found. That's decided before any rounding, but for that of the busy samples. A figure may be off by a billionth of the largest term in it.

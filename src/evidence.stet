@@ -127,13 +127,16 @@ pub fn Evidence.new(
   }
 
   // An energy may be anywhere in its bin, so a pair may really have landed one bin higher than the
-  // pair spectrum has it. Each is taken to be in whichever of the two gives the larger net.
+  // pair spectrum has it. The window gets all that may land in it, and a flank only those that
+  // must.
   first = region.window[0]
-  pair_net = weights.net(Sums {
-    below: pairs.sum(followed_within(region.below)),
-    window: pairs.sum([first - 1] + region.window),
-    above: pairs.sum(followed_within(region.above)),
-  })
+  window = pairs.sum([first - 1] + region.window)
+  below = pairs.sum(followed_within(region.below))
+  above = pairs.sum(followed_within(region.above))
+
+  // Only the emptier flank is trusted, since the other may hold part of the window's own peak.
+  level = if below.compare(above) < 0 { below } else { above }
+  pair_net = weights.net(Sums { below: level, window, above: level })
 
   // The histogram can't show the X-rays that are under the threshold, so they're taken to be as
   // many as those that it does show.

@@ -40,14 +40,14 @@ pub spec fn net_of(region: Region, height: fn(Int) -> Int) -> Int {
     - upper_weight(region) * region.above.sum(bin => height(bin))
 }
 
-// The most that pairs could add to a line's net, times the divisor, if each lands in its bin of the
-// pair spectrum or the next. The window gets all that may land in it, and a flank all that must.
+// Each pair lands in its bin of the pair spectrum or the next. This is all those that may land in
+// the window, less a level background of those that must land in the emptier flank. It's times the
+// divisor.
 pub spec fn pair_net_of(counts: [Count], region: Region) -> Int {
   first = region.window.first() else 0
   window = pairs_in(counts, first - 1) + region.window.sum(bin => pairs_in(counts, bin))
-  divisor_of(region) * window
-    - lower_weight(region) * pairs_within(counts, region.below)
-    - upper_weight(region) * pairs_within(counts, region.above)
+  level = min(pairs_within(counts, region.below), pairs_within(counts, region.above))
+  divisor_of(region) * window - (lower_weight(region) + upper_weight(region)) * level
 }
 
 pub spec fn pairs_within(counts: [Count], flank: [Bin]) -> Int {

@@ -22,7 +22,7 @@ test "a peak on a flat background is found" {
   line = findings(Spectrum { ..drain, usable_samples: 20_000_000 }, [(1475, 1520)])[0]
   expect (line.gross, line.background, line.net, line.rate) == (2400.0, 400.0, 2000.0, 4000.0)
   expect line.error.to_fixed(3) == "50.990" and line.rate_error.to_fixed(3) == "101.980"
-  expect line.pairs == 2.55 and line.verdict == :found
+  expect line.pairs == 3.09 and line.verdict == :found
 }
 
 test "a listed neighbor stays out of a sloping background, and an unlisted one biases it" {
@@ -52,20 +52,20 @@ test "pairs in a flank don't make the allowance negative" {
   expect line.pairs == 0.0 and line.verdict == :not_found
 }
 
-test "a pair is taken to be in its bin or the next, whichever gives the larger net" {
+test "a window gets the pairs that may land in it, in their bin or the next" {
   // The pairs of bin 50 are in bin 100 or 101, and there are 2,400 of them.
   drain = peaks([(50, 80_000)])
   (from_ev, pairs) = each((960, 0.0), (970, 2400.0), (1000, 2400.0), (1010, 2400.0), (1020, 0.0))
   expect findings(drain, [(from_ev, from_ev + 40)])[0].pairs == pairs
 }
 
-test "pairs are only taken off for a flank that has both of their bins" {
-  // Each of the two counts makes 9 pairs with itself, and they make 18 between them, in bin 100.
-  drain = Spectrum { ..peaks([(48, 3), (52, 3)]), usable_samples: 15 }
-  expect findings(drain, [(1000, 1040)])[0].pairs == 18.0 - 4.5 - 4.5
+test "pairs are taken off at the level of those that must land in the emptier flank" {
+  // These make 4 pairs in bin 96, 12 in bin 100 and 9 in bin 104.
+  drain = Spectrum { ..peaks([(48, 2), (52, 3)]), usable_samples: 15 }
+  expect findings(drain, [(1000, 1040)])[0].pairs == 12.0 - 4.0
 
-  // Bins 96 and 104 are now at the top of each flank.
-  expect findings(drain, [(1000, 1010), (970, 1000)])[0].pairs == 18.0
+  // Bin 96 is now the last of the lower flank, so its pairs may have left it.
+  expect findings(drain, [(1000, 1040), (970, 1000)])[0].pairs == 12.0
 }
 
 test "the bins that span the threshold energy below a window add to its pairs" {

@@ -74,16 +74,18 @@ fn Model.busy_samples(self) -> F64 {
   (2.0 * F64(@drain.pile_up_time) * measured / piled_up).floor().clamp(1.0, usable)
 }
 
-// What each bin of the pair spectrum adds to a line's net, if it's left where it is or moved up by
-// one, whichever adds more.
-fn Model.pair_terms(self, line: Line) -> List<F64> {
-  pairs = @pair_spectrum()
-  var weights = List.filled(pairs.size + 1, 0.0)
-  for bin in @window(line) { weights[bin] = 1.0 }
-  for bin in @flank(line, -1) { weights[bin] = -@background(line, 1.0, 0.0) }
-  for bin in @flank(line, 1) { weights[bin] = -@background(line, 0.0, 1.0) }
+// The pairs that may land in a line's window, and the background that's taken off them.
+fn Model.pair_terms(self, line: Line) -> (F64, F64) {
+  (window, lower, upper) = (@window(line), @flank(line, -1), @flank(line, 1))
+  var gross = 0.0, below = 0.0, above = 0.0
+  for bin, pairs in @pair_spectrum() {
+    landings = [bin, bin + 1]
+    if landings.any(landing => window.has(landing)) { gross += pairs }
+    if landings.all(landing => lower.has(landing)) { below += pairs }
+    if landings.all(landing => upper.has(landing)) { above += pairs }
+  }
 
-  List.filled_by(pairs.size, bin => pairs[bin] * max(weights[bin], weights[bin + 1]))
+  (gross, min(below, above) / F64(@flank_size) * F64(window.size))
 }
 
 // What's added to a line's pairs for X-rays under the threshold.
@@ -113,10 +115,9 @@ fn Model.check(self, line: Line, finding: Finding) {
   largest = max(gross, max(a * below, b * above))
   seconds = F64(@drain.usable_samples) / sample_rate
 
-  // The terms make up three sums, one for the window and one for each flank.
-  terms = @pair_terms(line)
-  pairs = max(terms.sum(), 0.0) + @lifted(line)
-  largest_pairs = max(terms.sum(term => term.abs()) / 3.0, @lifted(line))
+  (pair_gross, pair_background) = @pair_terms(line)
+  pairs = max(pair_gross - pair_background, 0.0) + @lifted(line)
+  largest_pairs = max(max(pair_gross, pair_background), @lifted(line))
 
   expect is_near(finding.gross, gross, gross) and is_near(finding.net, net, largest)
   expect is_near(finding.background, background, max(a * below, b * above))

@@ -237,30 +237,23 @@ static void test_pairs_on_an_aluminium_pad_are_not_found(void) {
   xray_drop_Counter(&counter);
 }
 
-// The sum of a flank's bin numbers, and of the number that follows each unbroken run of them.
-typedef struct {
-  double bins, ends;
-} Flank;
-
-static Flank flank_from(int64_t bin, int direction, const bool *is_listed) {
-  Flank flank = {0, 0};
+// Bin k of a flat histogram's pair spectrum is k + 1 times the count's square. This adds up those
+// multiples for the pairs that must land in the flank that begins at `bin`.
+static double flat_flank(int64_t bin, int direction, const bool *is_listed) {
+  double sum = 0;
   for (int size = 0; size < 1024; bin += direction) {
     if (is_listed[bin]) continue;
-    size++;
-    flank.bins += bin;
-    if (is_listed[bin + 1] || (direction > 0 && size == 1024)) flank.ends += bin + 1;
+    bool is_top = ++size == 1024 && direction > 0;
+    if (!is_listed[bin + 1] && !is_top) sum += bin + 1;
   }
-  return flank;
+  return sum;
 }
 
-// Bin k of a flat histogram's pair spectrum is k + 1 times the count's square. That's a straight
-// line, so all that's left of it is the pairs that may have moved into the window or out of a flank.
 static double flat_pairs(const xray_Spectrum *s, xray_Line line, const bool *is_listed) {
-  Flank below = flank_from(line.from_ev, -1, is_listed), above = flank_from(line.from_ev, 1, is_listed);
-  double width = line.until_ev - line.from_ev, middle = (line.from_ev + line.until_ev - 1) / 2.0;
-  double b = width / 1024 * (1024 * middle - below.bins) / (above.bins - below.bins);
-  double moved = line.from_ev + (width / 1024 - b) * below.ends + b * above.ends;
-  return moved * s->bins.data[0] * s->bins.data[0] * s->pair_time / s->usable_samples;
+  double window = 0, width = line.until_ev - line.from_ev, count = s->bins.data[0];
+  for (int64_t bin = line.from_ev - 1; bin < line.until_ev; bin++) window += bin + 1;
+  double level = fmin(flat_flank(line.from_ev, -1, is_listed), flat_flank(line.from_ev, 1, is_listed));
+  return (window - level * width / 1024) * count * count * s->pair_time / s->usable_samples;
 }
 
 // Reports on 128 evenly spaced lines in the largest histogram, which is flat.
