@@ -43,4 +43,12 @@ static xray_Spectrum drain(xray_Counter *counter, int64_t samples_pushed) {
   return s;
 }
 
+// Adds a drain to a running total.
+static void add(xray_Spectrum *total, const xray_Spectrum *more) {
+  xray_SpectrumOrBadSum sum = xray_Spectrum_plus(total, more);
+  EXPECT(sum.kind == xray_SpectrumOrBadSum_ok);
+  xray_drop_Spectrum(total);
+  *total = sum.ok;
+}
+
 #endif

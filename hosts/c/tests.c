@@ -206,6 +206,36 @@ static void test_a_refused_report_says_why(void) {
   xray_drop_Text(&message);
 }
 
+// Counts two seconds, drains after every 100,000 samples and at the end, and adds the drains up.
+static xray_Spectrum count_in_pieces(Detector detector, bool is_reversed) {
+  enum { PIECE = 100000, PIECES = 800 };
+  static int16_t samples[PIECE];
+  static xray_Spectrum drains[PIECES + 1];
+  xray_Counter counter = new_counter(&detector_settings);
+  for (int i = 0; i < PIECES; i++) {
+    detector_read(&detector, samples, PIECE);
+    xray_Counter_push(&counter, (xray_I16Slice){samples, PIECE});
+    drains[i] = drain(&counter, PIECE);
+  }
+  xray_Counter_end_stream(&counter);
+  drains[PIECES] = drain(&counter, 0);
+  xray_drop_Counter(&counter);
+
+  xray_Spectrum total = drains[is_reversed ? PIECES : 0];
+  for (int i = 1; i <= PIECES; i++) {
+    xray_Spectrum *next = &drains[is_reversed ? PIECES - i : i];
+    add(&total, next);
+    xray_drop_Spectrum(next);
+  }
+  return total;
+}
+
+static bool is_same_finding(xray_Finding a, xray_Finding b) {
+  return a.gross == b.gross && a.background == b.background && a.net == b.net && a.error == b.error &&
+         a.rate == b.rate && a.rate_error == b.rate_error && a.pairs == b.pairs &&
+         a.verdict == b.verdict;
+}
+
 // Oxygen and aluminium pair up to look like phosphorus, and aluminium by itself like silver.
 static void test_pairs_on_an_aluminium_pad_are_not_found(void) {
   const Line pad[] = {{"O", 525, 10000}, {"Al", 1487, 80000}, {"Cl", 2622, 500},
@@ -213,7 +243,8 @@ static void test_pairs_on_an_aluminium_pad_are_not_found(void) {
   const xray_Verdict verdicts[] = {xray_Verdict_found,    xray_Verdict_found,
                                    xray_Verdict_found,    xray_Verdict_doubtful,
                                    xray_Verdict_doubtful, xray_Verdict_not_found};
-  Detector detector = {.lines = pad, .line_count = 3, .beam = 1, .leakage = 0.1};
+  const Detector fresh = {.lines = pad, .line_count = 3, .beam = 1, .leakage = 0.1};
+  Detector detector = fresh;
   xray_Counter counter = new_counter(&detector_settings);
   feed(&counter, &detector, 2000);
   xray_Counter_end_stream(&counter);
@@ -230,6 +261,15 @@ static void test_pairs_on_an_aluminium_pad_are_not_found(void) {
            line.rate_error, line.net, line.pairs);
     EXPECT(line.verdict == verdicts[i]);
     if (truth > 0) EXPECT(fabs(line.rate - truth) <= 0.01 * truth + 4 * line.rate_error);
+  }
+
+  for (int is_reversed = 0; is_reversed < 2; is_reversed++) {
+    xray_Spectrum sum = count_in_pieces(fresh, is_reversed);
+    xray_FindingListOrRefusal again = xray_report(&sum, SAMPLE_RATE, 8, (xray_LineSlice){windows, 6});
+    EXPECT(again.kind == xray_FindingListOrRefusal_ok);
+    for (int i = 0; i < 6; i++) EXPECT(is_same_finding(again.ok.data[i], report.ok.data[i]));
+    xray_drop_FindingList(&again.ok);
+    xray_drop_Spectrum(&sum);
   }
 
   xray_drop_FindingList(&report.ok);
@@ -253,15 +293,19 @@ static double flat_pairs(const xray_Spectrum *s, xray_Line line, const bool *is_
   double window = 0, width = line.until_ev - line.from_ev, count = s->bins.data[0];
   for (int64_t bin = line.from_ev - 1; bin < line.until_ev; bin++) window += bin + 1;
   double level = fmin(flat_flank(line.from_ev, -1, is_listed), flat_flank(line.from_ev, 1, is_listed));
-  return (window - level * width / 1024) * count * count * s->pair_time / s->usable_samples;
+  double lifted = s->threshold_micro_ev == INT64_MAX ? (double)line.from_ev * s->bins.size : 0;
+  return (window - level * width / 1024 + lifted) * count * count * s->pair_time / s->usable_samples;
 }
 
-// Reports on 128 evenly spaced lines in the largest histogram, which is flat.
-static void check_flat_report(int64_t count, int64_t first_ev, int64_t spacing, int64_t width) {
+// Reports on 128 evenly spaced lines in the largest histogram, which is flat. Its threshold is either
+// unknown, or spans all of it.
+static void check_flat_report(int64_t count, int64_t first_ev, int64_t spacing, int64_t width,
+                              bool has_threshold) {
   static int64_t bins[1 << 20];
   for (int bin = 0; bin < 1 << 20; bin++) bins[bin] = count;
   xray_Spectrum s = {
     .bins = {bins, 1 << 20, 0}, .ev_per_bin = 1, .usable_samples = 1LL << 61, .pair_time = 15,
+    .threshold_micro_ev = has_threshold ? INT64_MAX : 0, .rejected.pile_up = 1, .pile_up_time = 36,
   };
   xray_Line windows[128];
   static bool is_listed[1 << 20];
@@ -286,10 +330,11 @@ static void check_flat_report(int64_t count, int64_t first_ev, int64_t spacing, 
 }
 
 static void test_the_largest_reports(void) {
-  check_flat_report(1LL << 40, 2000, 8000, 7990);
+  check_flat_report(1LL << 40, 2000, 8000, 7990, false);
 
   // This is the slowest kind. Every edge is near the top, and each flank has up to 127 gaps.
-  check_flat_report(1LL << 62, (1 << 20) - 2000, 4, 1);
+  check_flat_report(1LL << 62, (1 << 20) - 2000, 4, 1, false);
+  check_flat_report(1LL << 62, (1 << 20) - 2000, 4, 1, true);
 }
 
 int main(void) {

@@ -152,14 +152,6 @@ static void test_pairs_are_not_found_in_a_window_that_cuts_their_peak(void) {
   check_run("half a peak", run, (Listing){8, 2, {{1317, 1647}, {2630, 2990}}, {FOUND, ABSENT}});
 }
 
-// Adds a drain to a running total.
-static void add(xray_Spectrum *total, const xray_Spectrum *more) {
-  xray_SpectrumOrBadSum sum = xray_Spectrum_plus(total, more);
-  EXPECT(sum.kind == xray_SpectrumOrBadSum_ok);
-  xray_drop_Spectrum(total);
-  *total = sum.ok;
-}
-
 // Adds 10 seconds of a weaker beam to a run.
 static void check_sum(const char *name, Run run, double weak_beam, Listing listing) {
   xray_Spectrum total = count(run);
