@@ -3,8 +3,8 @@
 // a report come last, in the terms of the claims on `report`.
 
 import ./src/evidence { Evidence, Finding }
+import ./src/explanation { Explanation }
 import ./src/figures { figures_of }
-import ./src/pairs { count_in, pairs_in }
 import ./src/proofs/explained
 import ./src/proofs/follows { replay_is_right }
 import ./src/proofs/limit
@@ -105,9 +105,7 @@ pub proof fn a_limit_moves_only_pulses_past_it(counter: Counter, unlimited: Coun
   limit.replays_agree(recording, recording.wave.samples.size)
 }
 
-// Rule 8. Take any straight line, and any share of the pair spectrum from none to all of it. If the
-// window's counts are no higher than their sum, and the flanks' no lower, the line isn't found.
-// `start`, `slope` and `share` are in units of 1 / `unit`, so they can be any fractions.
+// Rule 8. It holds wherever each X-ray's energy is within its bin, and so whatever the bin width.
 pub proof fn explained_lines_are_not_found(
   drain: Spectrum,
   sample_rate: F64,
@@ -115,26 +113,16 @@ pub proof fn explained_lines_are_not_found(
   lines: [Line],
   at: Int,
   region: Region,
-  start: Int,
-  slope: Int,
-  share: Int,
-  unit: Int,
+  explanation: Explanation,
 ) {
   require 0 <= at < lines.size, is_region(region, drain, lines, lines[at], flank_size)
-  require unit > 0, share >= 0, share * drain.usable_samples <= unit * drain.pair_time
-  require every bin in region.window {
-    unit * count_in(drain.bins, bin) <= start + slope * bin + share * pairs_in(drain.bins, bin)
-  }
-
-  require every bin in region.below + region.above {
-    unit * count_in(drain.bins, bin) >= start + slope * bin + share * pairs_in(drain.bins, bin)
-  }
+  require explanation.is_possible(drain, region), explanation.accounts_for(drain.bins, region)
 
   claim if report(drain, sample_rate, flank_size, lines) returns findings {
     findings[at].verdict != :found
   }
 
-  explained.net_is_within_pairs(drain, region, start, slope, share, unit)
+  if drain.pair_time >= 1 { explained.net_is_within_pairs(drain, region, explanation) }
 }
 
 // Rule 9. A pulse is in one bin, and no bin is in a window twice, in two windows, or in a window

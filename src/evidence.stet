@@ -4,7 +4,10 @@
 // that's on the edge, or leave a net where a huge background should cancel.
 
 import big { Integer }
-import ./figures { Figures, divisor_of, figures_of, lower_weight, upper_weight }
+import ./figures {
+  Figures, divisor_of, figures_of, liftable, lower_weight, pair_net_of, pairs_reaching,
+  pairs_within, upper_weight,
+}
 import ./pairs { PairSpectrum, count_in }
 import ./regions { Bin, Region }
 import ./spectrum { Count, Spectrum }
@@ -126,23 +129,11 @@ pub fn Evidence.new(
     above: sum_of(drain.bins, region.above),
   }
 
-  // An energy may be anywhere in its bin, so a pair may really have landed one bin higher than the
-  // pair spectrum has it. The window gets all that may land in it, and a flank only those that
-  // must.
-  first = region.window[0]
-  window = pairs.sum([first - 1] + region.window)
-  below = pairs.sum(followed_within(region.below))
-  above = pairs.sum(followed_within(region.above))
-
-  // Only the emptier flank is trusted, since the other may hold part of the window's own peak.
-  level = if below.compare(above) < 0 { below } else { above }
-  pair_net = weights.net(Sums { below: level, window, above: level })
-
-  // The histogram can't show the X-rays that are under the threshold, so they're taken to be as
-  // many as those that it does show.
-  lifted = pairs.with_any_partner(first - threshold_bins(drain).clamp(0, first), first)
-  allowance = at_least_zero(pair_net).add(lifted.mul_int(weights.divisor))
-
+  lifted = lifted_pairs(drain, region, pairs).mul_int(weights.divisor)
+  allowance = at_least_zero(pair_net(region, edit pairs)).add(lifted)
+  prove allowance.value()
+    == max(pair_net_of(drain.bins, region), 0)
+      + divisor_of(region) * (liftable(drain, region) * drain.bins.sum())
   Evidence {
     gross: counts.window,
     background: weights.background(counts),
@@ -155,14 +146,50 @@ pub fn Evidence.new(
   }
 }
 
-// A flank's bins whose next bin is in it too.
-fn followed_within(flank: [Bin]) -> List<Bin> { flank.filter(bin => flank.has(bin + 1)) }
+// A line's net in the pair spectrum, times the divisor. An energy may be anywhere in its bin, so a
+// pair may really have landed one bin higher than the pair spectrum has it.
+fn pair_net(region: Region, edit pairs: PairSpectrum) -> Integer {
+  proved require region.fits(pairs.counts.size)
+  claim result.value() == pair_net_of(pairs.counts, region)
+  claim pairs.counts == old pairs.counts
 
-// How many bins an X-ray that's under the threshold could lift a pulse by.
-fn threshold_bins(drain: Spectrum) -> Int {
-  proved require drain.ev_per_bin >= 1
+  window = may_land_in(region.window, edit pairs)
+  below = must_land_in(region.below, edit pairs)
+  above = must_land_in(region.above, edit pairs)
 
-  drain.threshold_micro_ev.ceil_div(1_000_000).ceil_div(drain.ev_per_bin)
+  // Only the emptier flank is trusted, since the other may hold part of the window's own peak.
+  level = if below.compare(above) < 0 { below } else { above }
+  Weights.new(region).net(Sums { below: level, window, above: level })
+}
+
+fn may_land_in(window: [Bin], edit pairs: PairSpectrum) -> Integer {
+  proved require window.size > 0, every bin in window { 0 < bin < pairs.counts.size }
+  claim result.value() == pairs_reaching(pairs.counts, window)
+  claim pairs.counts == old pairs.counts
+
+  pairs.sum([window[0] - 1] + window)
+}
+
+fn must_land_in(flank: [Bin], edit pairs: PairSpectrum) -> Integer {
+  proved require every bin in flank { bin < pairs.counts.size }
+  claim result.value() == pairs_within(pairs.counts, flank)
+  claim pairs.counts == old pairs.counts
+
+  proof filter_same(flank, bin => flank.has(bin + 1), bin => figures.has_next(flank, bin))
+  pairs.sum(flank.filter(bin => flank.has(bin + 1)))
+}
+
+// The pairs that X-rays under the threshold could make, by lifting a pulse into a line's window.
+// The histogram can't show those X-rays, so they're taken to be as many as it does show.
+fn lifted_pairs(drain: Spectrum, region: Region, pairs: PairSpectrum) -> Integer {
+  proved require pairs.counts == drain.bins, region.fits(drain.bins.size), drain.ev_per_bin >= 1
+  claim result.value() == liftable(drain, region) * drain.bins.sum()
+
+  first = region.window[0]
+  span = drain.threshold_micro_ev.ceil_div(1_000_000).ceil_div(drain.ev_per_bin)
+  from = first - span.clamp(0, first)
+  proof figures.liftable_bins_are_a_run(drain, from, first, first)
+  pairs.with_any_partner(from, first)
 }
 
 fn at_least_zero(n: Integer) -> Integer {

@@ -44,23 +44,38 @@ pub spec fn net_of(region: Region, height: fn(Int) -> Int) -> Int {
 // the window, less a level background of those that must land in the emptier flank. It's times the
 // divisor.
 pub spec fn pair_net_of(counts: [Count], region: Region) -> Int {
-  first = region.window.first() else 0
-  window = pairs_in(counts, first - 1) + region.window.sum(bin => pairs_in(counts, bin))
+  window = pairs_reaching(counts, region.window)
   level = min(pairs_within(counts, region.below), pairs_within(counts, region.above))
   divisor_of(region) * window - (lower_weight(region) + upper_weight(region)) * level
 }
 
-pub spec fn pairs_within(counts: [Count], flank: [Bin]) -> Int {
-  flank.filter(bin => flank.has(bin + 1)).sum(bin => pairs_in(counts, bin))
+pub spec fn pairs_reaching(counts: [Count], window: [Bin]) -> Int {
+  first = window.first() else 0
+  pairs_in(counts, first - 1) + window.sum(bin => pairs_in(counts, bin))
 }
 
-// The counts below a line's window that an X-ray under the threshold could lift into it.
+pub spec fn has_next(flank: [Bin], bin: Int) -> Bool {
+  any other in flank { other == bin + 1 }
+}
+
+pub spec fn pairs_within(counts: [Count], flank: [Bin]) -> Int {
+  flank.filter(bin => has_next(flank, bin)).sum(bin => pairs_in(counts, bin))
+}
+
+// An X-ray under the threshold could lift a pulse from the top of one bin into a later one.
+spec fn is_within_threshold(drain: Spectrum, bin: Int, later: Int) -> Bool {
+  (later - (bin + 1)) * drain.ev_per_bin * 1_000_000 < drain.threshold_micro_ev
+}
+
+// The counts below a line's window that such an X-ray could lift into it.
 pub spec fn liftable(drain: Spectrum, region: Region) -> Int {
   first = region.window.first() else 0
-  range_list(0, first).sum(bin => {
-    gap = (first - (bin + 1)) * drain.ev_per_bin * 1_000_000
-    if gap < drain.threshold_micro_ev { count_in(drain.bins, bin) } else { 0 }
-  })
+  liftable_below(drain, first, first)
+}
+
+spec fn liftable_below(drain: Spectrum, first: Int, until: Int) -> Int {
+  range_list(0, until)
+    .sum(bin => if is_within_threshold(drain, bin, first) { count_in(drain.bins, bin) } else { 0 })
 }
 
 pub spec fn figures_of(drain: Spectrum, region: Region) -> Figures {
@@ -90,6 +105,15 @@ pub spec fn Figures.verdict(self) -> Verdict {
   }
 
   if @net > 0 and @net * @net > 9 * @variance { :doubtful } else { :not_found }
+}
+
+pub proof fn liftable_bins_are_a_run(drain: Spectrum, from: Int, first: Int, until: Int) {
+  require 0 <= from <= first <= drain.bins.size, 0 <= until <= first
+  require every bin in 0..first { is_within_threshold(drain, bin, first) == (bin >= from) }
+  decreases until
+  claim liftable_below(drain, first, until) == drain.bins[min(from, until)..until].sum()
+
+  if until > 0 { liftable_bins_are_a_run(drain, from, first, until - 1) }
 }
 
 pub proof fn weights_from_sums(region: Region) {

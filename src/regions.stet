@@ -73,11 +73,20 @@ pub spec fn Region.is_of(self, scale: Scale, lines: [Line], line: Line, flank_si
     and @above == above[..flank_size]
 }
 
+pub spec fn is_rising(bins: [Bin]) -> Bool {
+  every i in 0..bins.size {
+    every j in i + 1..bins.size { bins[i] < bins[j] }
+  }
+}
+
 // What the arithmetic needs of a region.
 pub spec fn Region.fits(self, bin_count: Int) -> Bool {
   1 <= @below.size <= 1024
     and @above.size == @below.size
     and 1 <= @window.size <= 1 << 20
+    and is_rising(@below)
+    and is_rising(@above)
+    and (every at, bin in @window { bin == @window[0] + at })
     and (every bin in @below { bin < @window[0] })
     and (every bin in @window { @window[0] <= bin < @window[0] + @window.size })
     and every bin in @above { @window[0] + @window.size <= bin < bin_count }
