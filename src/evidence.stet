@@ -175,7 +175,6 @@ fn must_land_in(flank: [Bin], edit pairs: PairSpectrum) -> Integer {
   claim result.value() == pairs_within(pairs.counts, flank)
   claim pairs.counts == old pairs.counts
 
-  proof filter_same(flank, bin => flank.has(bin + 1), bin => figures.has_next(flank, bin))
   pairs.sum(flank.filter(bin => flank.has(bin + 1)))
 }
 

@@ -75,7 +75,6 @@ proof fn landed_net_is_within_pair_net(counts: [Count], region: Region, why: Exp
   flank_keeps_its_pairs(counts, region.below, region.below.size, why)
   flank_keeps_its_pairs(counts, region.above, region.above.size, why)
   prove window <= why.share * may_land
-  prove below >= why.share * level and above >= why.share * level
   prove divisor * window - a * below - b * above
     <= why.share * (divisor * may_land - (a + b) * level)
 }
@@ -106,10 +105,7 @@ proof fn flank_keeps_its_pairs(counts: [Count], flank: [Bin], size: Int, why: Ex
     flank[..size].filter(bin => has_next(flank, bin)).sum(bin => pairs_in(counts, bin))
   claim flank[..size].sum(bin => why.landed(counts, bin)) + lacking >= why.share * must_land
 
-  if size > 0 {
-    flank_keeps_its_pairs(counts, flank, size - 1, why)
-    prove has_next(flank, flank[size - 1]) == is_followed
-  }
+  if size > 0 { flank_keeps_its_pairs(counts, flank, size - 1, why) }
 }
 
 // No weight is negative, and they cancel a constant and a slope.
@@ -147,5 +143,4 @@ proof fn share_is_within_the_allowance(
   prove why.unit * net * busy <= why.share * busy * pairs + divisor * (why.lifted * busy)
   prove why.share * busy * pairs <= most * pairs
   prove divisor * (why.lifted * busy) <= divisor * (most * lifted)
-  prove why.unit * (net * busy) <= why.unit * ((pairs + divisor * lifted) * pair_time)
 }
