@@ -21,7 +21,7 @@
 - A sample is usable if an X-ray that was due to be measured on it would have been. So it's unusable if that X-ray would have been past the start limit, which keeps rule 6 true.
 - In rules 4 and 5, a reset is a fall that the fast filter sees drop by `reset_threshold`, which takes 25 counts a sample with README.md's settings. It may have begun on any sample that the filter was then looking at. A slower fall is part of the ramp, so it's the caller's job to set the threshold well below what a reset does.
 - Pulses are still measured while the baseline catches up with a new slope. The caller chooses between that pace and noise with `baseline_readings`.
-- Rule 6 is to about 1%, for lines from 0.5 to 8 keV at up to a million X-rays a second on the simulated detector, unless a false peak lands on them. Counts aren't corrected for the large X-rays that are lost to resets, which a start limit can avoid, for pairs that pass for one pulse, or for the ramp's effect on a line near the threshold.
+- Rule 6 is to about 1%, for lines from 0.5 to 8 keV at up to a million X-rays a second on the simulated detector, unless a false peak lands on them, or a strong line is near the threshold. Counts aren't corrected for the large X-rays that are lost to resets, which a start limit can avoid, for pairs that pass for one pulse, or for the ramp's effect on a line near the threshold.
 - A bad `polarity` aborts the program, as any bad enum from C does, unless the call is inside `xray_TRY`.
 - A pulse that's being measured when a drain comes goes into the next drain, both as detected and as a bin or a rejection, so that each drain adds up by itself.
 - A pulse with several reasons for rejection is counted under the first of these: the latest reset, clipped sample or start of a stream before it, a pulse before it, whatever comes first while it waits, an unknown baseline, and the start limit.
@@ -50,7 +50,8 @@
 - The background is the straight line through each flank's mean bin number and mean count, summed over the window.
 - A pair from bins i and j may land in bin i + j or the next. A line's pairs are all those that may land in its window, less a level background of those that must land in its emptier flank, or 0 if that's negative. An allowance for X-rays under the threshold is then added. Pairs isn't taken off the net or the rate.
 - The allowance for X-rays under the threshold takes the bins just below the window that span the threshold energy, rounded up to whole bins, whether or not they're in another window. It's their counts, times the histogram's total, times the pair time, over the busy samples. If the histogram begins sooner, it takes the bins that there are.
-- The pair spectrum is also over the busy samples. They're the usable samples, or if it's less, 2WM / ln(1 + P / (M + L)), rounded down, and at least 1. W is the pile-up time, M counts the pulses in a bin or below or above range, P those that piled up, and L those past the limit. With no pile-ups or no pile-up time, they're the usable samples.
+- The pair spectrum is also times the pair time, over the busy samples. They're the usable samples, or if it's less, 2WM / ln(1 + P / (M + L)), rounded down, and at least 1. W is the pile-up time, M counts the pulses in a bin or below or above range, P those that piled up, and L those past the limit. With no pile-ups or no pile-up time, they're the usable samples.
+- Rule 8 is for the pairs that those allow for. README.md says where a detector makes more, under Pairs.
 - A line is found if its net less pairs is more than three errors, else doubtful if its net is, else not found. That's decided before any rounding, but for that of the busy samples. A figure may be off by a billionth of the largest term in it.
 - A report is refused for the first of these: a number out of range, no usable time, noise, the first line whose window is empty or shares a bin with an earlier one, and the first line without two full flanks. Lines are numbered from 0, as in C.
 - It's refused for noise if the count below range, times the pair time, times 500, is more than the usable samples. Such a drain can still be drained and added, and isn't held to rule 6.

@@ -71,6 +71,8 @@ settings.start_limit = (xray_I16OrNone){.is_some = true, .value = 26000};
 
 **Choose a limit that's short of where the reset begins, by more than the step of the largest X-ray that you want to compare.** The simulated detector resets at 30,000 counts, and molybdenum's 17,480 eV is a step of 3,496, so 26,000 will do. Molybdenum then reads level with aluminium, where it was 5% low, and that costs 7% of the usable time.
 
+Leave more room if the digitizer clips before the reset, or if the ramp climbs far while a pulse is being measured. With 26,000, molybdenum is still 4% low if `clip_high` is 27,000, and 3% low with a `slow_length` of 1,000 on a ramp of 2 counts a sample. Limits of 23,000 and 22,000 cure those.
+
 - A pulse's *starting voltage* is the one sample `fast_length + rise_time - 1` before the one on which it's detected. The pulse is *past the limit* if that's above the limit, or below it with falling polarity. Where the step ends makes no difference.
 - Such a pulse is counted in `rejected.past_limit`, unless it would have been rejected without being measured, and then it keeps that reason.
 - Time is unusable when a pulse would have been past the limit. So counts per usable second are still rates, and runs with different limits can be compared and added.
@@ -114,11 +116,19 @@ At 90,000 X-rays a second, the silver peak is larger than the chlorine, but it's
 
 ```text
 Al: 79463 +- 224 a second, with a net of 126265 and pairs of 0: found
-Cl: 516 +- 18 a second, with a net of 820 and pairs of 0: found
-Ag: 637 +- 20 a second, with a net of 1013 and pairs of 3641: doubtful
+Cl: 516 +- 18 a second, with a net of 820 and pairs of 4: found
+Ag: 637 +- 20 a second, with a net of 1013 and pairs of 4746: doubtful
 ```
 
-**Adding** makes a new drain, and leaves the two as they were. So to keep a running total, drop the old total and keep the new one. It's refused if their bin widths, bin counts or pair times differ, or a total would pass 2^62. A drain's *pair time* is `2 * (fast_length + rise_time) - 3` samples.
+**Adding** makes a new drain, and leaves the two as they were. So to keep a running total, drop the old total and keep the new one. It's refused if their bin widths, bin counts or pair times differ, or a total would pass 2^62. A drain carries three things besides its counts and its bin width:
+
+| Field | What it is | In a sum |
+|-|-|-|
+| `pair_time` | The *pair time*, which is `2 * (fast_length + rise_time) - 3` samples | The same in both |
+| `threshold_micro_ev` | The *threshold energy*, which is `pulse_threshold * micro_ev_per_count` millionths of an eV | The higher |
+| `pile_up_time` | The *pile-up time*, which is `slow_length - fast_length` samples | The shorter |
+
+If you fill in a drain yourself, you may leave either of the last two at 0. It then goes without the rule that needs it, under [Pairs](#pairs), and a sum takes the other drain's.
 
 **A report** takes 1 to 128 lines, in any order. A line's *window* is the bins that start at or above its first energy, and below its second. Its two *flanks* are the nearest `flank_size` bins on each side that are in no listed window.
 
@@ -129,21 +139,45 @@ Ag: 637 +- 20 a second, with a net of 1013 and pairs of 3641: doubtful
 | `net` | The gross less the background, which may be negative |
 | `error` | The square root of gross + a²A + b²B |
 | `rate`, `rate_error` | The net and the error per usable second |
-| `pairs` | How much of the net could be two X-rays that passed for one. It's the line's net in the spectrum of all pairs of counts, times the pair time over the usable samples, or 0 if that's negative. That's a generous allowance, so it isn't taken off the net or the rate |
+| `pairs` | How much of the net could be two X-rays that passed for one, as [below](#pairs). It's only an allowance, so it isn't taken off the net or the rate |
 | `verdict` | *Found* if the net less the pairs is more than three errors, else *doubtful* if the net is, else *not found* |
 
-**A weaker beam settles a doubtful line.** With half the beam for twice the usable time, a real line has the same net, and pairs make half as much. A report is refused if a number is out of range, there's no usable time, a window is empty or shares a bin, or a line lacks two full flanks. The refusal gives the reason, and the line's position from 0. The slowest report, of 128 lines in 2^20 bins, takes about 3 seconds.
+**A weaker beam settles a doubtful line.** With half the beam for twice the usable time, a real line has the same net, and pairs make half as much. Report on the weak run by itself, since a sum still has the strong run's pairs.
 
-A report has these limits:
-- Pairs assumes a steady rate. A beam that varies makes more of them, and so does adding a strong run to a weak one.
-- A curved background biases the net, and so does an unlisted peak in a flank. So list the neighbors of a line that you care about, and make each window wide enough for its peak's tails.
+A report is refused if a number is out of range, there's no usable time, there's too much noise, a window is empty or shares a bin, or a line lacks two full flanks. The refusal gives the reason, and the line's position from 0. The slowest report, of 128 lines in 2^20 bins, takes about 3 seconds.
+
+A report has these limits, besides those under Pairs and Noise:
+- A curved background biases the net, and so does an unlisted peak in a flank. So list the neighbors of a line that you care about, and make each window wide enough for its peak's tails. An unlisted neighbor can hide a real line: 300 X-rays a second of phosphorus beside 80,000 of silicon is not found, with a net far below zero. It's doubtful once silicon is listed too.
 - Overlapping lines aren't separated. Whatever is in a window counts toward its line.
+
+### Pairs
+Bin k of the *pair spectrum* is the sum of bin i's count times bin j's, over every ordered i and j with i + j = k. A line's `pairs` is the sum of two parts, times the pair time, over the *busy samples*. The figures here are from the simulated detector, with the demo's settings unless they say otherwise.
+
+**The first part is for two X-rays that the histogram shows.** An energy may be anywhere in its bin, so a pair may land in its bin of the pair spectrum or the next. Take all the pairs that may land in the window, less a level background of those that must land in the emptier flank, or 0 if that's negative. That background is the flank's pairs, times the window's bins, over `flank_size`.
+- That's so for any bin width, but wide bins and narrow flanks allow more, so a real line beside a peak of pairs may need narrower bins.
+- It takes a pair to have the sum of its two energies. Some read lower, and nothing is added for any that land well below their peak.
+
+**The second part is for X-rays under the threshold,** which can lift a pulse into the window. Take the bins just below the window that span the threshold energy, rounded up to whole bins, whether or not they're in another window. Multiply their counts by the histogram's total.
+- So a real trace just above a strong line may need a weaker beam.
+- It takes those X-rays to be no more than the histogram's total, and the counts can't show if they're more. Then **an absent element can still be found,** however weak the beam. With a `pulse_threshold` of 60, which most of carbon's X-rays are under, oxygen is found on pure carbon. With 100, silicon is found on 5,000 a second of aluminium and 20,000 of carbon. So keep the threshold below any strong line.
+- A long slow filter takes in more of them than the pair time allows for. On pure carbon, oxygen is doubtful with a `slow_length` of 200, and found with 400.
+
+**The busy samples keep a weak run from hiding a strong one's pairs.** A weak run adds usable time, but hardly any pile-ups. So the busy samples are how long the measured pulses would take to come at the rate that the pile-ups show, or the usable samples if that's less. That time is 2WM / ln(1 + P / (M + L)), rounded down, and at least 1. W is the pile-up time, M counts the pulses in a bin or below or above range, P those that piled up, and L those past the limit. With no pile-ups or no pile-up time, the busy samples are the usable samples. Rates always go by the usable samples.
+- It's for runs on one specimen. A long weak run on another still hides pairs: silver is found on the pad above, once 60 seconds of iron at 5,000 a second is added to its 2. A weak run with a lower start limit than the strong one's also takes something off the allowance.
+- It errs on the high side, even for a steady beam. That adds about 30% to the pad's pairs. It adds more if the slow filter is barely longer than the fast one (160% with a `slow_length` of 10), or if a sum's runs had very different slow filters.
+
+### Noise
+Noise that reaches the threshold sets off pulses, and makes rates read high. Many of those pulses are below range. So a report is refused if the count below range, times the pair time, times 500, is more than the usable samples. Raise `pulse_threshold`, and count again. A steep ramp brings the noise closer to the threshold, so the demo's 50 is too low for 3 counts a sample.
+- Such a drain can still be drained and added, but its counts per usable second aren't true rates.
+- A report that's only just accepted may read about 1% high.
+- It goes by the drain's totals. So a long quiet run can hide a noisy one that's added to it, and anything else that puts pulses below range counts as noise.
 
 ## What it can't see
 - Two X-rays that begin fewer than `2 * (fast_length + rise_time) - 3` samples apart (15 above) may be detected as one, with up to the sum of their energies. With a million X-rays a second in one line, that makes a false peak at twice its energy, which is 4% of its size for iron and 18% for oxygen. The hidden X-ray can also make the next pulse read high.
 - An X-ray below `pulse_threshold` counts as part of the ramp, and a steeper ramp lifts more of them over it. So keep the threshold well below any line that you compare. With the demo's 250 eV, carbon at 277 eV loses 10% of its counts at 0.1 counts a sample, and under 1% at 2.
+- A strong line near the threshold makes other lines read low at high rates. With as much carbon as silicon, the silicon is right at 30,000 X-rays a second, 4% low at 300,000 and 11% low at a million.
 - A fall of less than `reset_threshold` in `fast_length + rise_time - 1` samples isn't seen as a reset, and a small X-ray can hide one that only just qualifies. Either can make a pulse read low, and a fall that enters the baseline makes later ones read high until it has caught up. So set the threshold well below what a reset does.
-- When the ramp's slope changes, energies are off until the baseline has caught up, even across the end of a stream. The error starts at the change in slope times the minimum spacing, and at least halves with every `baseline_readings` minimum spacings of usable time. With the settings above, a change of 1 count a sample starts at 255 eV, is under 10 eV after 52,000 usable samples, and is gone after 110,000. A new counter starts a new baseline.
+- When the ramp's slope changes, energies are off until the baseline has caught up, even across the end of a stream. Pulses are still binned meanwhile, with no warning. The error starts at the change in slope times the minimum spacing, and at least halves with every `baseline_readings` minimum spacings of usable time. With the settings above, a change of 1 count a sample starts at 255 eV, is under 10 eV after 52,000 usable samples, and is gone after 110,000. A new counter starts a new baseline.
 - An X-ray that sets off a reset is rejected, and a large one is likelier to. So a line reads low by its step's share of the ramp, which is 2% for iron in the demo. That grows with the count rate, as more of the ramp goes by during the recovery. A line at 17.5 keV loses 5.5% at 100,000 X-rays a second, 6.3% at a million and 8% at two million. A start limit avoids that loss.
 - Counts per usable second are only a rate if X-rays arrive at random. A test pulser's steps never pile up, so their rate reads high, and they may be binned with no usable time at all.
 
@@ -173,11 +207,11 @@ The proofs are about the pulses that the fast filter detects, which aren't alway
 - If the ramp's slope hasn't changed since the counter was made, a lone step that's measured enters the bin that holds its exact energy, if there is one. That holds whatever the slope, the voltage and the resets before it.
 - After a change of slope, each `baseline_readings` minimum spacings of usable time at least halve the baseline's error, apart from rounding.
 
-**Adding and reporting,** for any drains and lines. src/regions.stet and src/figures.stet say what a report ought to be, and proved.stet states the rules.
-- Adding sums every count, and the order makes no difference. If both drains' pulses and samples add up, so do the sum's.
+**Adding and reporting,** for any drains and lines. src/regions.stet, src/figures.stet and src/explanation.stet say what a report ought to be, and proved.stet states the rules.
+- Adding sums every count, and keeps the higher threshold energy and the shorter pile-up time. The order makes no difference. If both drains' pulses and samples add up, so do the sum's.
 - Each call is refused in the cases listed under "Add drains, and report on lines", and in no others.
-- Each line has the window and flanks described there, and the verdict that its exact figures give, with no rounding.
-- A line that a straight background and pairs account for is at most doubtful. That's proved for the pairs that the report works out from the histogram: a straight line, plus one fixed share of those from none to all, has to be at least the count in each bin of the window, and at most the count in each bin of the flanks. A detector can make more pairs than that.
+- Each line has the window and flanks described there, and the verdict that its exact figures give, with no rounding. That takes the busy samples as given. They're proved to be from 1 to the usable samples, and all of those if there are no pile-ups or no pile-up time. Their formula is only tested.
+- A line that a straight background and pairs account for is at most doubtful. That's proved for the pairs that the report works out from the histogram. They may be any one share of the pair spectrum, up to the pair time over the busy samples, and each may land in its bin or the next, so the bin width makes no difference. X-rays under the threshold may lift as many pulses into the window as the second part allows. With the straight line, those have to come to at least the window's counts, and at most each flank's. A detector can make more pairs than that, as [Pairs](#pairs) says.
 - No bin is in two windows, or in both a window and a flank.
 - A line's figures are the same to the last bit, in whatever order the lines are listed.
 - Neither call overflows or reads out of range.
@@ -185,8 +219,10 @@ The proofs are about the pulses that the fast filter detects, which aren't alway
 ## What's only tested
 When several reasons other than the start limit are true of a pulse, which one it's counted under is only tested. That's compared exactly with a plain model, as all the other counts are, on random streams and with filters of up to 2,100 samples.
 
-So is all that depends on noise or chance, including that counts per usable second don't depend on the count rate. hosts/c/tests.c, which test/hosts.sh runs, counts a simulated detector at 30,000 to 1,000,000 X-rays a second. Each peak has to stay within 2 eV of its true energy, and its counts per usable second within counting error of the true rate, less the loss to resets above. Its two lines are well above the threshold, and its noise is well below. Rates read high if noise reaches the threshold (REVIEWS.md). With start limits from 26,000 down to -20,000, aluminium and molybdenum have to be within counting error of their true rates, with no allowance for resets. The percentages under "What it can't see", and the start limit's cost in usable time, were measured on that detector, and no test keeps them. The library hasn't been tried on a real detector.
+So is all that depends on noise or chance, including that counts per usable second don't depend on the count rate. hosts/c/tests.c, which test/hosts.sh runs, counts a simulated detector at 30,000 to 1,000,000 X-rays a second. Each peak has to stay within 2 eV of its true energy, and its counts per usable second within counting error of the true rate, less the loss to resets above. Its two lines are well above the threshold, and its noise is well below. With start limits from 26,000 down to -20,000, aluminium and molybdenum have to be within counting error of their true rates, with no allowance for resets. The figures under Pairs, Noise and "What it can't see", and those for choosing a start limit and for an unlisted neighbor, were measured on that detector, and no test keeps them. The library hasn't been tried on a real detector.
 
-A report's last step, from exact sums to the floating-point figures and rates, is only tested. So is which reason and line a refusal gives. Reports are compared with a slow model on random spectra, to a billionth of each figure's largest term. That the allowance covers a detector's real pairs is tested on a simulated aluminium pad. It falls short for a strong line near the threshold: with the demo's settings, oxygen is found on pure carbon (REVIEWS.md).
+A report's last step, from exact sums to the floating-point figures and rates, is only tested. So is which reason and line a refusal gives. Reports are compared with a slow model on random spectra, to a billionth of each figure's largest term.
+
+That the allowance covers a detector's real pairs is only tested too, and so is that a report that isn't refused for noise has true rates. hosts/c/verdicts.c counts carbon, aluminium and the pad on the simulated detector. It also draws specimens near the threshold, bin widths, flanks, slow filters and sums of strong and weak runs, and no window above the strong line may be found. It draws ramps and thresholds, and each report has to be refused, or have its rates within 1% and four errors of the true ones. test/verdicts.sh runs the quicker of those. slow/verdicts.sh takes a few minutes to run them all with three seeds, with the cases in which a real trace has to be found.
 
 At run time, the process is aborted if `polarity` is neither of its two values, if a counter is pushed more than 2^62 samples in all, if a drain that you filled in yourself has a count that's negative or over 2^62, or if there's no memory for a new counter, a drain, a sum or a report.

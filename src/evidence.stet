@@ -134,6 +134,7 @@ pub fn Evidence.new(
   prove allowance.value()
     == max(pair_net_of(drain.bins, region), 0)
       + divisor_of(region) * (liftable(drain, region) * drain.bins.sum())
+
   Evidence {
     gross: counts.window,
     background: weights.background(counts),
