@@ -147,6 +147,13 @@ pub proof fn no_bin_counts_twice(
 
   claim every bin in a.window { i == j or not b.window.has(bin) }
   claim every bin in a.window { not b.below.has(bin) and not b.above.has(bin) }
+
+  // A window's bins are listed, and a flank's are free.
+  if scale_of(drain) is some(scale) {
+    prove every bin in a.window { scale.is_listed(lines, bin) }
+    prove every bin in b.below { not scale.is_listed(lines, bin) }
+    prove every bin in b.above { not scale.is_listed(lines, bin) }
+  }
 }
 
 // Rule 10. A line's finding is the same, to the last bit, wherever it's listed.
