@@ -7,13 +7,11 @@
 4. A pulse that a reset or a clipped sample could have spoiled never enters the histogram.
 5. An X-ray's energy doesn't depend on the ramp beneath it, before or after a reset. When the ramp's slope changes, the baseline catches up with it at the pace that README.md gives.
 6. The same specimen gives the same counts per usable second, however many pulses are rejected.
-7. It makes no difference how the samples are cut into pushes, or when the counts are drained.
+7. It makes no difference to the counts or to a line's figures how the samples are cut into pushes, when the counts are drained, or in what order the drains are added or the lines listed.
 8. A line is never found if a straight background and pairs account for its counts, whatever the bin width.
 9. No pulse counts toward two lines' gross, or toward both a gross and a background.
-10. A line's figures are the same however the run was pushed and drained, and in whatever order the drains are added or the lines listed.
-11. No drained or added counts abort an addition or a report, short of running out of memory.
-12. No pulse that's past the start limit enters the histogram.
-13. Every pulse that isn't past the start limit is counted just where it would be with no limit.
+10. No drained or added counts abort an addition or a report, short of running out of memory.
+11. No pulse that's past the start limit enters the histogram, and every other pulse is counted just where it would be with no limit.
 
 ## Other rules
 ### Counting
@@ -36,7 +34,7 @@
 - It's optional, and may be any signed 16-bit value. A caller that leaves it out has no limit.
 - A pulse's starting voltage is the one sample `fast_length + rise_time - 1` before the one on which it's detected. The pulse is past the limit if that's above the limit, or below it with falling polarity. An equal one isn't, and where the step ends makes no difference.
 - Such a pulse is counted as `past_limit` if it would otherwise have entered a bin, or been below or above range. It still piles up with its neighbors.
-- The baseline is still read while the voltage is past the limit, as rule 13 needs.
+- The baseline is still read while the voltage is past the limit, as rule 11 needs.
 
 ### Adding drains
 - A drain carries its pair time, which is `2 * (fast_length + rise_time) - 3` samples.

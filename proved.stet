@@ -75,7 +75,7 @@ pub proof fn pushes_and_drains_make_no_difference(a: Counter, b: Counter) {
   claim a.tally() == b.tally() and a.waiting() == b.waiting()
 }
 
-// Rule 12, in terms of the samples themselves.
+// Rule 11, in terms of the samples themselves.
 pub proof fn binned_pulses_start_within_the_limit(counter: Counter, entry: Entry) {
   spec (samples, plan) = (counter.recording().wave.samples, counter.recording().wave.plan)
   spec start = entry.time - (plan.fast_length + plan.rise_time - 1)
@@ -92,7 +92,7 @@ pub proof fn binned_pulses_start_within_the_limit(counter: Counter, entry: Entry
   prove counter.tally().entries.map(counted => counted.time).has(entry.time)
 }
 
-// Rule 13. The same pulses are counted with a limit as with none, and each goes to the same place,
+// Rule 11. The same pulses are counted with a limit as with none, and each goes to the same place,
 // unless it's past the limit and would have been measured.
 pub proof fn a_limit_moves_only_pulses_past_it(counter: Counter, unlimited: Counter) {
   spec recording = counter.recording()
@@ -156,7 +156,7 @@ pub proof fn no_bin_counts_twice(
   }
 }
 
-// Rule 10. A line's finding is the same, to the last bit, wherever it's listed.
+// Rule 7. A line's finding is the same, to the last bit, wherever it's listed.
 pub proof fn lines_are_listed_in_any_order(
   drain: Spectrum,
   sample_rate: F64,
@@ -183,7 +183,7 @@ pub proof fn lines_are_listed_in_any_order(
   if scale_of(drain) is some(scale) { regions.free_bins_ignore_order(scale, a, b) }
 }
 
-// Rule 10. Any order of adding can be reached by swapping and regrouping, and neither changes the
+// Rule 7. Any order of adding can be reached by swapping and regrouping, and neither changes the
 // sum, or whether there is one.
 pub proof fn drains_add_in_any_order(a: Spectrum, b: Spectrum, c: Spectrum) {
   claim if a.plus(b) returns sum { b.plus(a) == sum }
