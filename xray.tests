@@ -235,6 +235,15 @@ test "a pulse after both a reset and clipping is blamed on the later of them" {
   expect count(clips_last).rejected == Rejected { clipped: 1 }
 }
 
+test "a sample that's both part of a reset and clipped counts as a reset" {
+  (reset_threshold, rejected) =
+    each((200, Rejected { reset: 1 }), (65_535, Rejected { clipped: 1 }))
+  samples = staircase(20_221, [(20_000, 301), (20_020, -301 - 32_768)])
+  spectrum = drains_of(samples, 100_000, Settings { ..typical, reset_threshold })[0]
+  expect spectrum.detected == 1 and spectrum.rejected == rejected
+  expect spectrum.usable_samples == 6752 and spectrum.unusable_samples == 13_469
+}
+
 test "pile-up is blamed before an unknown baseline" {
   expect count(staircase(200, [(30, 300), (40, 300)])).rejected == Rejected { pile_up: 2 }
 }

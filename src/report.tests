@@ -38,6 +38,20 @@ test "a listed neighbor stays out of a sloping background, and an unlisted one b
   expect alone.error.to_fixed(3) == "84.202" and alone.verdict == :not_found
 }
 
+test "a curved background is found as a line, and nearer flanks lessen its net" {
+  hump = drain_of(bin => 200_000 - 5 * (bin - 200) * (bin - 200))
+  drain = Spectrum { ..hump, usable_samples: max_count }
+  (flank_size, net) = each((4, 227_987.5), (40, 723_917.5))
+  line = report(drain, 40e6, flank_size, [Line { from_ev: 1700, until_ev: 2310 }])[0]
+  expect (line.gross, line.net, line.verdict) == (12_105_450.0, net, :found)
+}
+
+test "a sample rate needn't be whole" {
+  drain = Spectrum { ..peaks([(101, 100)]), usable_samples: 1000 }
+  line = report(drain, 2.5, 4, [Line { from_ev: 1000, until_ev: 1040 }])[0]
+  expect (line.rate, line.rate_error) == (0.25, 0.025)
+}
+
 test "a peak that pairs could explain is doubtful" {
   (silver, verdict) = each((600, Verdict.doubtful), (2500, :doubtful), (2600, :found))
   drain = peaks([(52, 10_000), (148, 80_000), (200, 300), (262, 500), (296, silver)])
@@ -85,6 +99,17 @@ test "the bins that span the threshold energy below a window add to its pairs" {
   expect (line.net, line.pairs, line.verdict) == (2000.0, pairs, verdict)
 }
 
+test "adding an empty drain keeps the threshold energy, the pile-up time and a line's pairs" {
+  counts = peaks([(148, 80_000), (170, 2000)])
+  drain = Spectrum { ..counts, threshold_micro_ev: 250_000_000, pile_up_time: 36 }
+  empty = Spectrum { ..peaks([]), usable_samples: 0 }
+  sum = each(drain.plus(empty), empty.plus(drain))
+  expect (sum.threshold_micro_ev, sum.pile_up_time) == (250_000_000, 36)
+
+  line = findings(sum, [(1690, 1730)])[0]
+  expect (line.pairs, line.verdict) == (2460.0, :doubtful)
+}
+
 // 8,000 of 88,000 pulses piled up, which is a rate of ln(1.1) / 72 a sample.
 test "pairs go by the pile-ups, once those show a higher rate than the usable time does" {
   (usable_samples, busy_samples) =
@@ -94,6 +119,22 @@ test "pairs go by the pile-ups, once those show a higher rate than the usable ti
   for line in findings(drain, [(1690, 1730), (2940, 2980)]) {
     expect line.pairs == 80_000.0 * 80_000.0 * 15.0 / F64(busy_samples)
   }
+}
+
+test "pulses out of range and past the limit count toward the busy samples, and not the rate" {
+  (past_limit, pile_up_time, pairs, verdict) = each(
+    (30_000, 36, "1412.003", Verdict.doubtful),
+    (0, 36, "1854.269", Verdict.doubtful),
+    (30_000, 0, "480.000", Verdict.found),
+    (30_000, -1, "480.000", Verdict.found),
+  )
+
+  rejected = Rejected { below_range: 600, above_range: 8000, pile_up: 12_000, past_limit }
+  counts = peaks([(148, 80_000), (296, 1400)])
+  drain = Spectrum { ..counts, rejected, pile_up_time, usable_samples: 200_000_000 }
+  line = findings(drain, [(2940, 2980)])[0]
+  expect (line.net, line.rate) == (1400.0, 280.0)
+  expect line.pairs.to_fixed(3) == pairs and line.verdict == verdict
 }
 
 test "pile-ups of any number give a busy time, however few pulses were measured" {
@@ -181,6 +222,14 @@ test "a report is refused if too many pulses are below range" {
 
 test "a noisy drain can still be added" {
   expect noisy(1001).plus(noisy(1001)) == noisy(2002, 15_000_000)
+}
+
+test "noise goes by a sum's totals, so a quiet drain can hide a noisy one" {
+  expect findings(noisy(1001).plus(noisy(0, 7500)), [(1000, 1040)]) succeeds
+  expect findings(noisy(1001).plus(noisy(0, 7499)), [(1000, 1040)]) fails Refusal {
+    reason: :noise,
+    ..,
+  }
 }
 
 test "each number is accepted up to its limit, and no further" {

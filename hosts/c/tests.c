@@ -206,6 +206,46 @@ static void test_a_refused_report_says_why(void) {
   xray_drop_Text(&message);
 }
 
+// A program may have stored these numbers, or use them as indexes.
+static void test_reasons_and_verdicts_keep_their_numbers(void) {
+  const xray_BadReport reasons[] = {
+    [0] = xray_BadReport_sample_rate,    [1] = xray_BadReport_flank_size,
+    [2] = xray_BadReport_line_count,     [3] = xray_BadReport_ev_per_bin,
+    [4] = xray_BadReport_bin_count,      [5] = xray_BadReport_pair_time,
+    [6] = xray_BadReport_no_usable_time, [7] = xray_BadReport_empty_window,
+    [8] = xray_BadReport_shared_bin,     [9] = xray_BadReport_short_flank,
+    [10] = xray_BadReport_noise,
+  };
+  for (size_t number = 0; number < sizeof reasons / sizeof *reasons; number++) {
+    EXPECT(reasons[number] == number);
+  }
+  EXPECT(xray_Verdict_not_found == 0 && xray_Verdict_doubtful == 1 && xray_Verdict_found == 2);
+}
+
+static void test_a_bad_polarity_stops_only_its_call_inside_a_try(void) {
+  xray_Settings settings = detector_settings;
+  settings.polarity = 2;
+  EXPECT(xray_TRY(NULL, xray_Counter_new(&settings)) == xray_PANICKED);
+}
+
+// An addition and a report on a drain with this count in a bin both end with this status.
+static void check_calls_with_a_bin_of(int64_t count, xray_TryStatus status) {
+  int64_t bins[400] = {[101] = count};
+  xray_Spectrum s = {.bins = {bins, 400, 0}, .ev_per_bin = 10, .usable_samples = 1, .pair_time = 15};
+  xray_LineSlice listed = {&(xray_Line){1000, 1040}, 1};
+  xray_Heap adding = {0}, reporting = {0};
+  EXPECT(xray_TRY(&adding, xray_Spectrum_plus(&s, &s)) == status);
+  EXPECT(xray_TRY(&reporting, xray_report(&s, SAMPLE_RATE, 4, listed)) == status);
+  xray_free_heap(&adding);
+  xray_free_heap(&reporting);
+}
+
+static void test_a_bad_count_stops_only_its_call_inside_a_try(void) {
+  check_calls_with_a_bin_of(-1, xray_PANICKED);
+  check_calls_with_a_bin_of((1LL << 62) + 1, xray_PANICKED);
+  check_calls_with_a_bin_of(0, xray_RETURNED);
+}
+
 // Counts two seconds, drains after every 100,000 samples and at the end, and adds the drains up.
 static xray_Spectrum count_in_pieces(Detector detector, bool is_reversed) {
   enum { PIECE = 100000, PIECES = 800 };
@@ -347,6 +387,9 @@ int main(void) {
   test_a_long_run();
   test_drains_are_added_and_left_as_they_were();
   test_a_refused_report_says_why();
+  test_reasons_and_verdicts_keep_their_numbers();
+  test_a_bad_polarity_stops_only_its_call_inside_a_try();
+  test_a_bad_count_stops_only_its_call_inside_a_try();
   test_pairs_on_an_aluminium_pad_are_not_found();
   test_the_largest_reports();
 }
