@@ -1,6 +1,7 @@
 // What the tests in C have in common.
 #ifndef HARNESS_H
 #define HARNESS_H
+#include <math.h>
 #include <stdio.h>
 #include <stdlib.h>
 
@@ -49,6 +50,48 @@ static void add(xray_Spectrum *total, const xray_Spectrum *more) {
   EXPECT(sum.kind == xray_SpectrumOrBadSum_ok);
   xray_drop_Spectrum(total);
   *total = sum.ok;
+}
+
+// The lines that are left out have no X-rays.
+enum { MAX_LINES = 4 };
+typedef struct {
+  Line lines[MAX_LINES];
+} Specimen;
+
+// An aluminium pad, with its oxide and a trace of chlorine.
+static const Specimen pad = {{{"O", 525, 10000}, {"Al", 1487, 80000}, {"Cl", 2622, 500}}};
+
+typedef struct {
+  Specimen specimen;
+  double seconds, beam, leakage;
+  xray_Settings settings;
+} Run;
+
+static Run run_of(Specimen specimen, double seconds) {
+  return (Run){specimen, seconds, .beam = 1, .leakage = 0.1, .settings = detector_settings};
+}
+
+// Each run's detector starts from this.
+static uint64_t seed;
+
+// The run has to outlive its detector.
+static Detector detector_of(const Run *run) {
+  return (Detector){
+    .lines = run->specimen.lines, .line_count = MAX_LINES,
+    .beam = run->beam, .leakage = run->leakage, .seed = seed,
+  };
+}
+
+// Counts a whole run as one stream, in one drain.
+static xray_Spectrum count(Run run) {
+  Detector detector = detector_of(&run);
+  int blocks = (int)lrint(run.seconds * SAMPLE_RATE / BLOCK);
+  xray_Counter counter = new_counter(&run.settings);
+  feed(&counter, &detector, blocks);
+  xray_Counter_end_stream(&counter);
+  xray_Spectrum s = drain(&counter, (int64_t)blocks * BLOCK);
+  xray_drop_Counter(&counter);
+  return s;
 }
 
 #endif

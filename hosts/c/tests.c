@@ -18,17 +18,24 @@ static double mean_energy_near(const xray_Spectrum *s, double ev) {
   return total / counts_near(s, ev);
 }
 
-// Each line has its true energy to 2 eV, and its true rate to four standard deviations.
+// The counts within `reach` eV of a line show this rate, to four standard deviations.
+static void check_rate(const xray_Spectrum *s, const Line *line, double reach, double per_second) {
+  double expected = per_second * s->usable_samples / SAMPLE_RATE;
+  double counts = counts_within(s, line->ev, reach);
+  printf("  %s has %.3f of its counts.", line->name, counts / expected);
+  EXPECT(expected > 10000 && fabs(counts - expected) < 4 * sqrt(expected));
+}
+
+// Each line has its true rate less the loss to resets, and its true energy to 2 eV.
 static void check_lines(const xray_Spectrum *s, double per_second) {
   printf("%8.0f/s, %4.1f%% usable:", per_second, 100.0 * s->usable_samples / s->samples);
   for (const Line *line = lines; line < lines + LINES; line++) {
     // An X-ray that takes the ramp over its limit sets off the reset that spoils it.
     double survivors = 1 - line->ev / EV_PER_COUNT / (2 * RAMP_LIMIT);
-    double expected = per_second * line->per_second * survivors * s->usable_samples / SAMPLE_RATE;
-    double counts = counts_near(s, line->ev), energy = mean_energy_near(s, line->ev);
-    printf("  %s at %.1f eV, with %.3f of its counts.", line->name, energy, counts / expected);
+    check_rate(s, line, 250, per_second * line->per_second * survivors);
 
-    EXPECT(expected > 10000 && fabs(counts - expected) < 4 * sqrt(expected));
+    double energy = mean_energy_near(s, line->ev);
+    printf(" It's at %.1f eV.", energy);
     EXPECT(fabs(energy - line->ev) < 2);
   }
   putchar('\n');
@@ -65,23 +72,18 @@ static void test_the_baseline_follows_a_changing_leakage(void) {
   xray_drop_Counter(&counter);
 }
 
-static const Line alloy[] = {{"Al", 1487, 0.5}, {"Mo", 17480, 0.5}};
+static const Specimen alloy = {{{"Al", 1487, 0.5}, {"Mo", 17480, 0.5}}};
 
-static xray_Spectrum count_alloy(double per_second, int blocks, xray_I16OrNone start_limit) {
-  xray_Settings settings = detector_settings;
-  settings.start_limit = start_limit;
-  Detector detector = {.lines = alloy, .line_count = 2, .beam = per_second, .leakage = 0.1};
-  xray_Counter counter = new_counter(&settings);
-  feed(&counter, &detector, blocks);
-  xray_Counter_end_stream(&counter);
-  xray_Spectrum s = drain(&counter, (int64_t)blocks * BLOCK);
-  xray_drop_Counter(&counter);
-  return s;
+static Run alloy_run(double per_second, double seconds, xray_I16OrNone start_limit) {
+  Run run = run_of(alloy, seconds);
+  run.beam = per_second;
+  run.settings.start_limit = start_limit;
+  return run;
 }
 
 // Molybdenum's counts as a share of aluminium's, in five seconds.
 static double molybdenum_share(xray_I16OrNone start_limit) {
-  xray_Spectrum s = count_alloy(1e5, 5000, start_limit);
+  xray_Spectrum s = count(alloy_run(1e5, 5, start_limit));
   double share = (double)counts_within(&s, 17480, 400) / counts_within(&s, 1487, 400);
   EXPECT((s.rejected.past_limit > 0) == start_limit.is_some);
   xray_drop_Spectrum(&s);
@@ -96,20 +98,17 @@ static void test_a_start_limit_keeps_large_xrays_from_reading_low(void) {
   EXPECT(0.985 <= with && with <= 1.015);
 }
 
-// Each line has its true rate to four standard deviations, with no allowance for resets.
+// Each line has its true rate, with no allowance for resets.
 static void test_rates_hold_however_much_of_the_ramp_is_given_up(void) {
   const double rates[] = {1e5, 1e6};
   const int16_t limits[] = {26000, 0, -20000};
   for (int i = 0; i < 2; i++) {
     for (int j = 0; j < 3; j++) {
       xray_I16OrNone limit = {.is_some = true, .value = limits[j]};
-      xray_Spectrum s = count_alloy(rates[i], 3000, limit);
+      xray_Spectrum s = count(alloy_run(rates[i], 3, limit));
       printf("%8.0f/s, limit %6d:", rates[i], limits[j]);
-      for (const Line *line = alloy; line < alloy + 2; line++) {
-        double expected = rates[i] * line->per_second * s.usable_samples / SAMPLE_RATE;
-        double counts = counts_within(&s, line->ev, 400);
-        printf("  %s has %.3f of its counts.", line->name, counts / expected);
-        EXPECT(expected > 10000 && fabs(counts - expected) < 4 * sqrt(expected));
+      for (const Line *line = alloy.lines; line < alloy.lines + 2; line++) {
+        check_rate(&s, line, 400, rates[i] * line->per_second);
       }
       putchar('\n');
       xray_drop_Spectrum(&s);
@@ -246,12 +245,63 @@ static void test_a_bad_count_stops_only_its_call_inside_a_try(void) {
   check_calls_with_a_bin_of(0, xray_RETURNED);
 }
 
-// Counts two seconds, drains after every 100,000 samples and at the end, and adds the drains up.
-static xray_Spectrum count_in_pieces(Detector detector, bool is_reversed) {
+// Oxygen and aluminium pair up to look like phosphorus, and aluminium by itself like silver.
+static const struct {
+  const char *name;
+  int64_t ev;
+  xray_Verdict verdict;
+} suspects[] = {
+  {"O", 525, xray_Verdict_found},      {"Al", 1487, xray_Verdict_found},
+  {"Cl", 2622, xray_Verdict_found},    {"P", 2013, xray_Verdict_doubtful},
+  {"Ag", 2984, xray_Verdict_doubtful}, {"Fe", 6404, xray_Verdict_not_found},
+};
+enum { SUSPECTS = sizeof suspects / sizeof *suspects };
+
+// Reports on a drain, and then drops it.
+static xray_FindingList look_for_suspects(xray_Spectrum s) {
+  xray_Line windows[SUSPECTS];
+  for (int i = 0; i < SUSPECTS; i++) {
+    windows[i] = (xray_Line){suspects[i].ev - 110, suspects[i].ev + 110};
+  }
+
+  xray_LineSlice listed = {windows, SUSPECTS};
+  xray_FindingListOrRefusal report = xray_report(&s, SAMPLE_RATE, 8, listed);
+  EXPECT(report.kind == xray_FindingListOrRefusal_ok && report.ok.size == SUSPECTS);
+  xray_drop_Spectrum(&s);
+  return report.ok;
+}
+
+static double true_rate(const Specimen *specimen, double ev) {
+  for (const Line *line = specimen->lines; line < specimen->lines + MAX_LINES; line++) {
+    if (line->ev == ev) return line->per_second;
+  }
+  return 0;
+}
+
+static void test_pairs_on_an_aluminium_pad_are_not_found(void) {
+  xray_FindingList findings = look_for_suspects(count(run_of(pad, 2)));
+  for (int i = 0; i < SUSPECTS; i++) {
+    xray_Finding line = findings.data[i];
+    double truth = true_rate(&pad, suspects[i].ev);
+    printf("%-2s: %7.1f/s +- %5.1f, with a net of %.0f and pairs of %.0f\n", suspects[i].name,
+           line.rate, line.rate_error, line.net, line.pairs);
+    EXPECT(line.verdict == suspects[i].verdict);
+    if (line.verdict == xray_Verdict_found) {
+      EXPECT(truth > 0 && fabs(line.rate - truth) <= 0.01 * truth + 4 * line.rate_error);
+    }
+  }
+  xray_drop_FindingList(&findings);
+}
+
+// Counts two seconds of the pad, drains after every 100,000 samples and at the end, and adds the
+// drains up.
+static xray_Spectrum count_pad_in_pieces(bool is_reversed) {
   enum { PIECE = 100000, PIECES = 800 };
   static int16_t samples[PIECE];
   static xray_Spectrum drains[PIECES + 1];
-  xray_Counter counter = new_counter(&detector_settings);
+  Run run = run_of(pad, 2);
+  Detector detector = detector_of(&run);
+  xray_Counter counter = new_counter(&run.settings);
   for (int i = 0; i < PIECES; i++) {
     detector_read(&detector, samples, PIECE);
     xray_Counter_push(&counter, (xray_I16Slice){samples, PIECE});
@@ -276,45 +326,14 @@ static bool is_same_finding(xray_Finding a, xray_Finding b) {
          a.verdict == b.verdict;
 }
 
-// Oxygen and aluminium pair up to look like phosphorus, and aluminium by itself like silver.
-static void test_pairs_on_an_aluminium_pad_are_not_found(void) {
-  const Line pad[] = {{"O", 525, 10000}, {"Al", 1487, 80000}, {"Cl", 2622, 500},
-                      {"P", 2013, 0},    {"Ag", 2984, 0},     {"Fe", 6404, 0}};
-  const xray_Verdict verdicts[] = {xray_Verdict_found,    xray_Verdict_found,
-                                   xray_Verdict_found,    xray_Verdict_doubtful,
-                                   xray_Verdict_doubtful, xray_Verdict_not_found};
-  const Detector fresh = {.lines = pad, .line_count = 3, .beam = 1, .leakage = 0.1};
-  Detector detector = fresh;
-  xray_Counter counter = new_counter(&detector_settings);
-  feed(&counter, &detector, 2000);
-  xray_Counter_end_stream(&counter);
-  xray_Spectrum s = drain(&counter, 2000 * BLOCK);
-
-  xray_Line windows[6];
-  for (int i = 0; i < 6; i++) windows[i] = (xray_Line){pad[i].ev - 110, pad[i].ev + 110};
-  xray_FindingListOrRefusal report = xray_report(&s, SAMPLE_RATE, 8, (xray_LineSlice){windows, 6});
-  EXPECT(report.kind == xray_FindingListOrRefusal_ok && report.ok.size == 6);
-  for (int i = 0; i < 6; i++) {
-    xray_Finding line = report.ok.data[i];
-    double truth = pad[i].per_second;
-    printf("%-2s: %7.1f/s +- %5.1f, with a net of %.0f and pairs of %.0f\n", pad[i].name, line.rate,
-           line.rate_error, line.net, line.pairs);
-    EXPECT(line.verdict == verdicts[i]);
-    if (truth > 0) EXPECT(fabs(line.rate - truth) <= 0.01 * truth + 4 * line.rate_error);
-  }
-
+static void test_801_drains_give_the_same_report_as_one_in_either_order(void) {
+  xray_FindingList single = look_for_suspects(count(run_of(pad, 2)));
   for (int is_reversed = 0; is_reversed < 2; is_reversed++) {
-    xray_Spectrum sum = count_in_pieces(fresh, is_reversed);
-    xray_FindingListOrRefusal again = xray_report(&sum, SAMPLE_RATE, 8, (xray_LineSlice){windows, 6});
-    EXPECT(again.kind == xray_FindingListOrRefusal_ok);
-    for (int i = 0; i < 6; i++) EXPECT(is_same_finding(again.ok.data[i], report.ok.data[i]));
-    xray_drop_FindingList(&again.ok);
-    xray_drop_Spectrum(&sum);
+    xray_FindingList added = look_for_suspects(count_pad_in_pieces(is_reversed));
+    for (int i = 0; i < SUSPECTS; i++) EXPECT(is_same_finding(added.data[i], single.data[i]));
+    xray_drop_FindingList(&added);
   }
-
-  xray_drop_FindingList(&report.ok);
-  xray_drop_Spectrum(&s);
-  xray_drop_Counter(&counter);
+  xray_drop_FindingList(&single);
 }
 
 // Bin k of a flat histogram's pair spectrum is k + 1 times the count's square. This adds up those
@@ -391,5 +410,6 @@ int main(void) {
   test_a_bad_polarity_stops_only_its_call_inside_a_try();
   test_a_bad_count_stops_only_its_call_inside_a_try();
   test_pairs_on_an_aluminium_pad_are_not_found();
+  test_801_drains_give_the_same_report_as_one_in_either_order();
   test_the_largest_reports();
 }

@@ -9,38 +9,7 @@
 #include "harness.h"
 
 static bool is_full;
-static uint64_t seed;
 static int failures;
-
-// The lines that are left out have no X-rays.
-enum { MAX_LINES = 4 };
-typedef struct {
-  Line lines[MAX_LINES];
-} Specimen;
-
-typedef struct {
-  Specimen specimen;
-  double seconds, beam, leakage;
-  xray_Settings settings;
-} Run;
-
-static Run run_of(Specimen specimen, double seconds) {
-  return (Run){specimen, seconds, .beam = 1, .leakage = 0.1, .settings = detector_settings};
-}
-
-static xray_Spectrum count(Run run) {
-  Detector detector = {
-    .lines = run.specimen.lines, .line_count = MAX_LINES,
-    .beam = run.beam, .leakage = run.leakage, .seed = seed,
-  };
-  int blocks = (int)lrint(run.seconds * SAMPLE_RATE / BLOCK);
-  xray_Counter counter = new_counter(&run.settings);
-  feed(&counter, &detector, blocks);
-  xray_Counter_end_stream(&counter);
-  xray_Spectrum s = drain(&counter, (int64_t)blocks * BLOCK);
-  xray_drop_Counter(&counter);
-  return s;
-}
 
 // Sets of verdicts.
 enum {
@@ -112,9 +81,7 @@ static void test_aluminium_and_a_light_element_are_not_taken_for_silicon(void) {
   check_run("a trace of silicon", run_of(trace, 20), listing);
 }
 
-static const Specimen pad = {{{"O", 525, 10000}, {"Al", 1487, 80000}, {"Cl", 2622, 500}}};
-
-// Aluminium, chlorine and silver.
+// Lists aluminium, chlorine and silver.
 static Listing pad_lines(int flank_size, int silver) {
   return (Listing){flank_size, 3, {{1377, 1597}, {2512, 2732}, {2874, 3094}}, {FOUND, FOUND, silver}};
 }
