@@ -1,6 +1,7 @@
 // Tests that reports tell the truth about specimens on the simulated detector.
 //
-// With no argument, it runs the quicker tests. Given a seed, it runs all of them with that seed.
+// With no argument, it runs `gate_tests`. Given a seed, it runs those and `slow_tests` with that seed.
+// Both lists are at the end.
 #include <math.h>
 #include <string.h>
 #include <sys/wait.h>
@@ -8,7 +9,6 @@
 
 #include "harness.h"
 
-static bool is_full;
 static int failures;
 
 // Sets of verdicts.
@@ -48,37 +48,51 @@ static void check_run(const char *name, Run run, Listing listing) {
   xray_drop_Spectrum(&s);
 }
 
-static void test_carbon_is_not_taken_for_oxygen(void) {
-  Listing listing = {8, 2, {{167, 387}, {415, 635}}, {FOUND, DOUBTFUL}};
-  Run carbon = run_of((Specimen){{{"C", 277, 100000}}}, 10);
-  check_run("carbon", carbon, listing);
-  if (!is_full) return;
+static const Specimen carbon = {{{"C", 277, 100000}}};
 
-  carbon.beam = 0.2;
-  carbon.seconds = 60;
-  check_run("carbon in a weak beam", carbon, listing);
-  Specimen carbide = {{{"C", 277, 50000}, {"Si", 1740, 50000}}};
-  check_run("silicon carbide", run_of(carbide, 10), listing);
-
-  listing.verdicts[1] = FOUND;
-  check_run("real oxygen", run_of((Specimen){{{"C", 277, 90000}, {"O", 525, 10000}}}, 10), listing);
+// Lists carbon and oxygen.
+static Listing carbon_lines(int oxygen) {
+  return (Listing){8, 2, {{167, 387}, {415, 635}}, {FOUND, oxygen}};
 }
 
-static void test_aluminium_and_a_light_element_are_not_taken_for_silicon(void) {
-  Listing listing = {8, 2, {{1377, 1597}, {1630, 1850}}, {FOUND, DOUBTFUL}};
+static void test_carbon_is_not_taken_for_oxygen(void) {
+  check_run("carbon", run_of(carbon, 10), carbon_lines(DOUBTFUL));
+}
+
+static void test_carbon_is_not_taken_for_oxygen_in_a_weak_beam_or_a_compound(void) {
+  Run weak = run_of(carbon, 60);
+  weak.beam = 0.2;
+  check_run("carbon in a weak beam", weak, carbon_lines(DOUBTFUL));
+  Specimen carbide = {{{"C", 277, 50000}, {"Si", 1740, 50000}}};
+  check_run("silicon carbide", run_of(carbide, 10), carbon_lines(DOUBTFUL));
+}
+
+static void test_real_oxygen_is_found_beside_carbon(void) {
+  Specimen oxidized = {{{"C", 277, 90000}, {"O", 525, 10000}}};
+  check_run("real oxygen", run_of(oxidized, 10), carbon_lines(FOUND));
+}
+
+// Lists aluminium and silicon.
+static Listing aluminium_lines(int silicon) {
+  return (Listing){8, 2, {{1377, 1597}, {1630, 1850}}, {FOUND, silicon}};
+}
+
+static void test_aluminium_and_carbon_are_not_taken_for_silicon(void) {
   Run sooty = run_of((Specimen){{{"Al", 1487, 50000}, {"C", 277, 5000}}}, 10);
   sooty.settings.pulse_threshold = 100;
-  check_run("aluminium and carbon", sooty, listing);
-  if (!is_full) return;
+  check_run("aluminium and carbon", sooty, aluminium_lines(DOUBTFUL));
+}
 
+static void test_aluminium_and_boron_are_not_taken_for_silicon(void) {
   Specimen boride = {{{"Al", 1487, 50000}, {"B", 183, 20000}}};
-  check_run("aluminium and boron", run_of(boride, 10), listing);
+  check_run("aluminium and boron", run_of(boride, 10), aluminium_lines(DOUBTFUL));
+}
 
-  listing.verdicts[1] = FOUND;
+static void test_real_silicon_is_found_beside_aluminium(void) {
   Specimen alloy = {{{"Al", 1487, 50000}, {"Si", 1740, 2500}}};
   Specimen trace = {{{"Al", 1487, 5000}, {"Si", 1740, 50}}};
-  check_run("real silicon", run_of(alloy, 10), listing);
-  check_run("a trace of silicon", run_of(trace, 20), listing);
+  check_run("real silicon", run_of(alloy, 10), aluminium_lines(FOUND));
+  check_run("a trace of silicon", run_of(trace, 20), aluminium_lines(FOUND));
 }
 
 // Lists aluminium, chlorine and silver.
@@ -92,10 +106,11 @@ static Run in_bins_of(int ev_per_bin, Run run) {
   return run;
 }
 
-static void test_pairs_are_not_found_in_wide_bins(void) {
+static void test_the_pairs_of_the_pad_are_not_found_in_wide_bins(void) {
   check_run("the pad in wide bins", in_bins_of(100, run_of(pad, 2)), pad_lines(1, DOUBTFUL));
-  if (!is_full) return;
+}
 
+static void test_the_pairs_of_one_line_are_not_found_in_wide_bins(void) {
   const struct {
     int ev, ev_per_bin;
     xray_Line absent;
@@ -132,15 +147,18 @@ static void check_sum(const char *name, Run run, double weak_beam, Listing listi
 }
 
 static void test_a_weak_run_does_not_hide_the_pairs_of_a_strong_one(void) {
-  Run run = run_of(pad, 2);
-  check_sum("the pad's sum", run, 0.05, pad_lines(8, DOUBTFUL));
-  if (!is_full) return;
+  check_sum("the pad's sum", run_of(pad, 2), 0.05, pad_lines(8, DOUBTFUL));
+}
 
-  check_sum("the pad and no beam", run, 0, pad_lines(8, DOUBTFUL));
-  Run limited = run;
+static void test_pairs_are_not_hidden_by_a_run_with_no_beam_or_by_a_start_limit(void) {
+  check_sum("the pad and no beam", run_of(pad, 2), 0, pad_lines(8, DOUBTFUL));
+  Run limited = run_of(pad, 2);
   limited.settings.start_limit = (xray_I16OrNone){.is_some = true, .value = 0};
   check_sum("the pad's sum with a start limit", limited, 0.05, pad_lines(8, DOUBTFUL));
+}
 
+static void test_real_silver_is_found_in_a_sum(void) {
+  Run run = run_of(pad, 2);
   run.specimen.lines[3] = (Line){"Ag", 2984, 4000};
   check_sum("real silver", run, 0.05, pad_lines(8, FOUND));
 }
@@ -180,17 +198,24 @@ static bool is_refused_or_true(Run run, const double rates[2], double errors) {
   return false;
 }
 
-static void test_a_noisy_run_is_refused(void) {
-  const struct {
-    double leakage;
-    int threshold;
-    bool is_refused;
-  } rows[] = {{4, 50, true},  {3.5, 50, true},  {0.1, 25, true}, {0.1, 20, true},
-              {2, 50, false}, {0.1, 30, false}, {4, 80, false}};
-  for (int i = 0; i < (is_full ? 7 : 1); i++) {
-    Run run = noisy_run(15000, 10, rows[i].leakage, rows[i].threshold);
-    EXPECT(is_refused_or_true(run, (double[]){15018, 14655}, 0) == rows[i].is_refused);
-  }
+// If a long run with this ramp and threshold isn't refused, its rates have to be within 1% of those
+// of a quiet one.
+static bool is_long_run_refused(double leakage, int threshold) {
+  return is_refused_or_true(noisy_run(15000, 10, leakage, threshold), (double[]){15018, 14655}, 0);
+}
+
+static void test_a_run_on_a_steep_ramp_is_refused(void) { EXPECT(is_long_run_refused(4, 50)); }
+
+static void test_a_run_on_a_gentler_ramp_or_with_a_low_threshold_is_refused(void) {
+  EXPECT(is_long_run_refused(3.5, 50));
+  EXPECT(is_long_run_refused(0.1, 25));
+  EXPECT(is_long_run_refused(0.1, 20));
+}
+
+static void test_a_run_whose_threshold_is_above_the_noise_has_true_rates(void) {
+  EXPECT(!is_long_run_refused(2, 50));
+  EXPECT(!is_long_run_refused(0.1, 30));
+  EXPECT(!is_long_run_refused(4, 80));
 }
 
 static int between(int low, int high) { return low + (int)(lrand48() % (high - low + 1)); }
@@ -274,33 +299,52 @@ static void test_a_report_is_refused_or_true_whatever_the_noise(void) {
   EXPECT(5 <= refused && refused <= 27);
 }
 
-static void (*const tests[])(void) = {
+typedef void Test(void);
+
+static Test *const gate_tests[] = {
   test_carbon_is_not_taken_for_oxygen,
-  test_aluminium_and_a_light_element_are_not_taken_for_silicon,
-  test_pairs_are_not_found_in_wide_bins,
+  test_aluminium_and_carbon_are_not_taken_for_silicon,
+  test_the_pairs_of_the_pad_are_not_found_in_wide_bins,
   test_pairs_are_not_found_in_a_window_that_cuts_their_peak,
   test_a_weak_run_does_not_hide_the_pairs_of_a_strong_one,
-  test_a_noisy_run_is_refused,
+  test_a_run_on_a_steep_ramp_is_refused,
   test_nothing_absent_is_found_whatever_is_near_the_threshold,
   test_nothing_absent_is_found_whatever_the_bins_and_the_filter,
   test_nothing_absent_is_found_whatever_weaker_run_is_added,
   test_a_report_is_refused_or_true_whatever_the_noise,
 };
 
-// The detector is slow to simulate, so each test has a process of its own.
-int main(int argc, char **argv) {
-  is_full = argc > 1;
-  if (is_full) seed = strtoull(argv[1], NULL, 10);
+static Test *const slow_tests[] = {
+  test_carbon_is_not_taken_for_oxygen_in_a_weak_beam_or_a_compound,
+  test_real_oxygen_is_found_beside_carbon,
+  test_aluminium_and_boron_are_not_taken_for_silicon,
+  test_real_silicon_is_found_beside_aluminium,
+  test_the_pairs_of_one_line_are_not_found_in_wide_bins,
+  test_pairs_are_not_hidden_by_a_run_with_no_beam_or_by_a_start_limit,
+  test_real_silver_is_found_in_a_sum,
+  test_a_run_on_a_gentler_ramp_or_with_a_low_threshold_is_refused,
+  test_a_run_whose_threshold_is_above_the_noise_has_true_rates,
+};
 
-  for (size_t i = 0; i < sizeof tests / sizeof *tests; i++) {
+// The detector is slow to simulate, so each test has a process of its own.
+static void start(Test *const *tests, size_t size) {
+  for (size_t i = 0; i < size; i++) {
     pid_t child = fork();
     EXPECT(child >= 0);
     if (child > 0) continue;
 
     srand48(seed);
     tests[i]();
-    return failures > 0;
+    exit(failures > 0);
   }
+}
+
+int main(int argc, char **argv) {
+  if (argc > 1) {
+    seed = strtoull(argv[1], NULL, 10);
+    start(slow_tests, sizeof slow_tests / sizeof *slow_tests);
+  }
+  start(gate_tests, sizeof gate_tests / sizeof *gate_tests);
 
   for (int status; wait(&status) > 0;) failures += status != 0;
   return failures > 0;
