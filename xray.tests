@@ -6,7 +6,7 @@ import ./src/settings { Polarity }
 import ./src/spectrum { Rejected }
 
 // With the `small` settings, the first 5 samples fill the fast filter, 5 more are for recovery, and
-// the first clear one comes 27 later. The baseline is read on samples 49 and 62.
+// the first quiet one comes 27 later. The baseline is read on samples 49 and 62.
 const first_usable = 63
 
 // A ramp with a step of the given height at each given time.

@@ -2,7 +2,7 @@
 
 import ./settings { Settings }
 
-// Short filters, with a pulse width of 7 samples and a minimum spacing of 13. A count is one eV and
+// Short filters, with a pair time of 7 samples and a minimum spacing of 13. A count is one eV and
 // one bin, so a pulse's bin is its height.
 pub const small = Settings {
   polarity: :rising,
@@ -20,7 +20,7 @@ pub const small = Settings {
   bin_count: 1000,
 }
 
-// README.md's settings, with a pulse width of 15 samples and a minimum spacing of 51. A pulse's bin
+// README.md's settings, with a pair time of 15 samples and a minimum spacing of 51. A pulse's bin
 // is half its height.
 pub const typical = Settings {
   polarity: :rising,

@@ -26,7 +26,7 @@ pub type Inspector {
   pub readonly plan: Plan,
   baseline: Baseline,
 
-  // How many samples so far have been clear enough to read the baseline on.
+  // How many samples so far have been quiet. The baseline is only read on those.
   quiet_samples: Count = 0,
 
   // The counts since the last drain. Its `detected` includes the pulses that are still waiting.
@@ -60,9 +60,9 @@ pub type Inspector {
   // **Every sample is counted once.**
   claim @counts.samples == @counts.usable_samples + @counts.unusable_samples
   claim @counts.bins.size == @plan.bin_count and @counts.ev_per_bin == @plan.ev_per_bin
-  claim @counts.pair_time == @plan.pulse_width()
+  claim @counts.pair_time == @plan.pair_time()
   claim @counts.threshold_micro_ev == @plan.pulse_threshold * @plan.micro_ev_per_count
-  claim @counts.pile_up_time == @plan.min_spacing() - @plan.pulse_width()
+  claim @counts.pile_up_time == @plan.min_spacing() - @plan.pair_time()
   claim every method { @plan == old @plan }
   // No pulse waits past its time, or is still the earlier one when a third comes.
   claim if @earlier.is_waiting {
@@ -165,7 +165,7 @@ pub fn Inspector.scan(edit self, filters: Filters) {
 }
 
 // Until this time, the latest pulse explains a raised filter. After it, only another step can.
-fn Inspector.next_pulse_from(self) -> Int { @latest.time + @plan.pulse_width() }
+fn Inspector.next_pulse_from(self) -> Int { @latest.time + @plan.pair_time() }
 
 // Takes note of a pulse that's detected on the sample `now`.
 fn Inspector.note_pulse(edit self) {
@@ -209,7 +209,7 @@ fn Pulse.reject(
   proved require counts.rejected.total() + Int(@is_waiting) <= max_count
 
   if not @is_waiting { return }
-  counts.rejected.add(reason)
+  counts.rejected.enter(reason)
   entries = proof_only(entries + [Entry { time: @time, fate: :rejected(reason) }])
   @is_waiting = false
 }
@@ -256,7 +256,7 @@ inline fn Inspector.account(
         pulse.reject(:past_limit, edit @counts, edit @entries)
       } else {
         reading = filters.slow(due - block_start)
-        @counts.add_measured(@plan, reading, level)
+        @counts.enter_measured(@plan, reading, level)
         spec fate = fate_of(@plan, reading - level)
         @entries = proof_only(@entries + [Entry { time: pulse.time, fate }])
         pulse.is_waiting = false
@@ -266,14 +266,14 @@ inline fn Inspector.account(
     }
   }
 
-  // On a clear sample, the slow filter reads just what it would for a pulse with no height.
+  // On a quiet sample, the slow filter reads just what it would for a pulse with no height.
   spacing = @plan.min_spacing()
-  clear_from = max(@now, max(pulse.time, @settled_at) + spacing + @plan.wait_time() - 1)
+  quiet_from = max(@now, max(pulse.time, @settled_at) + spacing + @plan.wait_time() - 1)
   var usable = 0
-  if clear_from < until {
+  if quiet_from < until {
     usable =
-      follow_baseline(edit @baseline, @quiet_samples, clear_from, until, filters, block_start)
-    @quiet_samples += until - clear_from
+      follow_baseline(edit @baseline, @quiet_samples, quiet_from, until, filters, block_start)
+    @quiet_samples += until - quiet_from
   }
 
   @counts.samples += until - @now
@@ -282,7 +282,7 @@ inline fn Inspector.account(
   @now = until
 }
 
-// Reads the baseline on a stretch of clear samples, and returns how many of them are usable. It's
+// Reads the baseline on a stretch of quiet samples, and returns how many of them are usable. It's
 // read past the start limit too, so that the limit changes no pulse's energy.
 inline fn follow_baseline(
   edit baseline: Baseline,

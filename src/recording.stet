@@ -29,7 +29,7 @@ pub spec fn Recording.is_pulse(self, time: Int) -> Bool {
   if time < 0 { return false }
   @is_watched(time)
     and @wave.is_raised(time)
-    and every before in time - @wave.pulse_width() + 1..time { not @is_pulse(before) }
+    and every before in time - @wave.pair_time() + 1..time { not @is_pulse(before) }
 }
 
 pub spec fn Recording.is_calm(self, time: Int) -> Bool {

@@ -164,8 +164,8 @@ pub fn Plan.new(settings: Settings) -> Plan fails BadSetting {
 pub fn Plan.fast_span(self) -> Int { 2 * @fast_length + @rise_time - 1 }
 
 // The longest that one step can keep the fast filter raised. If it's still raised after that, there
-// has been another step.
-pub fn Plan.pulse_width(self) -> Int { @fast_span() + @rise_time - 2 }
+// has been another step. So two steps that begin closer than this may pass for one pulse.
+pub fn Plan.pair_time(self) -> Int { @fast_span() + @rise_time - 2 }
 
 // The longest that the fast filter can take to detect a step. A large one is detected on its first
 // sample, but a small one only when the filter peaks.

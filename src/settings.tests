@@ -2,14 +2,14 @@ import ./fixtures { small }
 
 test "the timing follows from the lengths" {
   plan = Plan.new(small)
-  expect plan.fast_span() == 6 and plan.pulse_width() == 7
+  expect plan.fast_span() == 6 and plan.pair_time() == 7
   expect plan.detection_lag() == 3 and plan.slow_gap() == 5 and plan.min_spacing() == 13
   expect plan.wait_time() == 15
 }
 
 // Otherwise two steps that the fast filter sees as one long pulse could be measured.
-test "a pulse is narrower than the minimum spacing" (plan: Plan) {
-  expect plan.pulse_width() < plan.min_spacing()
+test "the pair time is less than the minimum spacing" (plan: Plan) {
+  expect plan.pair_time() < plan.min_spacing()
 }
 
 test "a setting that's out of range is refused by name" {

@@ -127,13 +127,14 @@ pub fn Spectrum.empty(plan: Plan) -> Spectrum {
   Spectrum {
     bins: List.filled(plan.bin_count, 0),
     ev_per_bin: plan.ev_per_bin,
-    pair_time: plan.pulse_width(),
+    pair_time: plan.pair_time(),
     threshold_micro_ev: plan.pulse_threshold * plan.micro_ev_per_count,
-    pile_up_time: plan.min_spacing() - plan.pulse_width(),
+    pile_up_time: plan.min_spacing() - plan.pair_time(),
   }
 }
 
-pub fn Rejected.add(edit self, reason: Reason) {
+// Counts one pulse under this reason.
+pub fn Rejected.enter(edit self, reason: Reason) {
   proved require @total() < max_count
   claim @total() == old @total() + 1
   claim every other: Reason { @count(other) == old @count(other) + Int(other == reason) }
@@ -150,8 +151,8 @@ pub fn Rejected.add(edit self, reason: Reason) {
   }
 }
 
-// Counts a pulse, given what the slow filter read for it and what it reads for no pulse.
-pub fn Spectrum.add_measured(edit self, plan: Plan, reading: i32, baseline: i32) {
+// Counts one pulse, given what the slow filter read for it and what it reads for no pulse.
+pub fn Spectrum.enter_measured(edit self, plan: Plan, reading: i32, baseline: i32) {
   proved require @entered() < max_count, @bins.size == plan.bin_count
   claim @entered() == old @entered() + 1
   claim old @bins.sum() <= @bins.sum() <= old @bins.sum() + 1
@@ -163,9 +164,9 @@ pub fn Spectrum.add_measured(edit self, plan: Plan, reading: i32, baseline: i32)
   scaled_energy = (Int(reading) - baseline) * plan.micro_ev_per_count
   bin = scaled_energy.floor_div(plan.slow_length * 1_000_000 * plan.ev_per_bin)
   if bin < 0 {
-    @rejected.add(:below_range)
+    @rejected.enter(:below_range)
   } else if bin >= @bins.size {
-    @rejected.add(:above_range)
+    @rejected.enter(:above_range)
   } else {
     @bins[bin] += 1
   }

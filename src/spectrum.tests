@@ -5,7 +5,7 @@ import ./settings { BadSetting, Settings }
 fn measured(reading: i32, baseline: i32) -> Spectrum fails BadSetting {
   plan = Plan.new(Settings { ..small, micro_ev_per_count: 2_500_000, ev_per_bin: 10, bin_count: 3 })
   var spectrum = Spectrum.empty(plan)
-  spectrum.add_measured(plan, reading, baseline)
+  spectrum.enter_measured(plan, reading, baseline)
   spectrum
 }
 

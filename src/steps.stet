@@ -48,17 +48,17 @@ pub proof fn lone_step_is_detected(recording: Recording, step: Step) {
   spec (wave, peak) = (recording.wave, peak_time(recording.wave, step.start))
 
   require step.is_visible(recording), ramp_height(wave, step.slope) < wave.plan.pulse_threshold
-  require is_ramp(wave, step.slope, wave.fast_from(peak - wave.pulse_width() + 1), step.start)
+  require is_ramp(wave, step.slope, wave.fast_from(peak - wave.pair_time() + 1), step.start)
 
   claim any time in step.start..=peak { recording.is_pulse(time) }
 
   step_is_detected(recording, step)
-  prove every time in peak - wave.pulse_width() + 1..step.start { not wave.is_raised(time) } by {
+  prove every time in peak - wave.pair_time() + 1..step.start { not wave.is_raised(time) } by {
     from = wave.fast_from(time)
     ramp_is_read(
       wave,
       step.slope,
-      wave.fast_from(peak - wave.pulse_width() + 1),
+      wave.fast_from(peak - wave.pair_time() + 1),
       step.start,
       from,
       time + 1,
@@ -78,7 +78,7 @@ pub proof fn lone_step_is_one_pulse(recording: Recording, step: Step, first: Int
 
   claim first == last
 
-  // The filter is only raised while it has some of the step, which is for one pulse width.
+  // The filter is only raised while it has some of the step, which is for one pair time.
   (from, until, settled) = (wave.fast_from(first), last + 1, step.start + wave.plan.rise_time - 1)
   length = wave.plan.fast_length
   if first < step.start {
@@ -98,10 +98,10 @@ pub proof fn steps_are_told_apart(recording: Recording, first: Step, second: Ste
   require first.is_visible(recording), second.is_visible(recording)
   require second.start - first.start >= 2 * (wave.plan.fast_length + wave.plan.rise_time) - 3
 
-  claim any time in first_peak - wave.pulse_width() + 1..=first_peak { recording.is_pulse(time) }
+  claim any time in first_peak - wave.pair_time() + 1..=first_peak { recording.is_pulse(time) }
   claim any time in first_peak + 1..=second_peak { recording.is_pulse(time) }
 
-  // Each has a pulse within one pulse width before its peak, and those two ranges don't overlap.
+  // Each has a pulse within one pair time before its peak, and those two ranges don't overlap.
   step_is_detected(recording, first)
   step_is_detected(recording, second)  // The prover could find this one by itself.
 }
@@ -247,11 +247,11 @@ proof fn step_is_detected(recording: Recording, step: Step) {
 
   require step.is_visible(recording)
 
-  claim any time in peak - wave.pulse_width() + 1..=peak { recording.is_pulse(time) }
+  claim any time in peak - wave.pair_time() + 1..=peak { recording.is_pulse(time) }
 
   step_is_read(wave, step, wave.fast_from(peak), peak + 1, wave.plan.fast_length)
   prove recording.is_pulse(peak)
-    or any time in peak - wave.pulse_width() + 1..peak { recording.is_pulse(time) }
+    or any time in peak - wave.pair_time() + 1..peak { recording.is_pulse(time) }
 }
 
 // A filter whose two sums lie on each side of a step.

@@ -70,8 +70,8 @@ pub spec fn Waveform.slow(self, time: Int) -> Int {
   @sum(until - length, until) - @sum(from, from + length)
 }
 
-// README.md's least distance at which two steps are sure to be told apart.
-pub spec fn Waveform.pulse_width(self) -> Int { 2 * (@plan.fast_length + @plan.rise_time) - 3 }
+// README.md's pair time, which is the least distance at which two steps are sure to be told apart.
+pub spec fn Waveform.pair_time(self) -> Int { 2 * (@plan.fast_length + @plan.rise_time) - 3 }
 
 // README.md's minimum spacing.
 pub spec fn Waveform.spacing(self) -> Int {

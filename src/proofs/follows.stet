@@ -28,7 +28,7 @@ spec fn follows(recording: Recording, state: State, noted: Int, ended: Int) -> B
 
 spec fn knows_pulses(recording: Recording, state: State, noted: Int) -> Bool {
   (earlier, latest, wave) = (state.earlier.time, state.latest.time, recording.wave)
-  earlier + wave.pulse_width() <= latest < noted
+  earlier + wave.pair_time() <= latest < noted
     and (recording.is_pulse(earlier) or earlier <= -wave.spacing())
     and (recording.is_pulse(latest) or latest <= -wave.spacing())
     and every time in earlier + 1..noted { time == latest or not recording.is_pulse(time) }
@@ -118,7 +118,7 @@ proof fn note_follows(recording: Recording, state: State) {
   prove recording.is_pulse(now)
     == (now >= state.watch_from
       and wave.is_raised(now)
-      and now >= state.latest.time + wave.pulse_width())
+      and now >= state.latest.time + wave.pair_time())
 
   reason: Reason = if wave.is_reset(now) { :reset } else { :clipped }
   is_upset = recording.is_watched(now) and not recording.is_calm(now)
@@ -131,7 +131,7 @@ proof fn pulse_follows(recording: Recording, state: State) {
   spec (now, after) = (state.now, state.note_pulse(recording.wave))
 
   require recording.is_pulse(now),
-    now >= state.latest.time + recording.wave.pulse_width(),
+    now >= state.latest.time + recording.wave.pair_time(),
     now >= state.watch_from >= 0
   require knows_pulses(recording, state, now), knows_upsets(recording, state, now + 1)
   require knows_waiting(recording, state, state.earlier),

@@ -84,7 +84,7 @@ pub spec fn State.note(self, wave: Waveform) -> State {
     state = @note_upset(wave, if wave.is_reset(@now) { :reset } else { :clipped }, 1)
   }
 
-  is_pulse = wave.is_raised(@now) and @now >= @latest.time + wave.pulse_width()
+  is_pulse = wave.is_raised(@now) and @now >= @latest.time + wave.pair_time()
   if is_pulse { state.note_pulse(wave) } else { state }
 }
 

@@ -23,7 +23,7 @@ pub proof fn runs_add_up(wave: Waveform, state: State, middle: Int, until: Int) 
 
 // There's nothing to take note of on this sample.
 spec fn is_unmarked(wave: Waveform, state: State, time: Int) -> Bool {
-  is_pulse = wave.is_raised(time) and time >= state.latest.time + wave.pulse_width()
+  is_pulse = wave.is_raised(time) and time >= state.latest.time + wave.pair_time()
   time < state.watch_from or not (is_pulse or wave.is_reset(time) or wave.is_clipped(time))
 }
 
