@@ -31,9 +31,12 @@ pub spec fn Explanation.is_possible(self, drain: Spectrum, region: Region) -> Bo
     and @share >= 0
     and @share * busy <= most
     and @lifted * busy <= most * liftable(drain, region) * drain.bins.sum()
-    and every bin in 0..drain.bins.size {
-      0 <= @raised_from(bin) <= @share * pairs_in(drain.bins, bin)
-    }
+    and @raises_only_pairs(drain.bins)
+}
+
+// No bin raises more pairs than it has.
+pub spec fn Explanation.raises_only_pairs(self, counts: [Count]) -> Bool {
+  every bin in 0..counts.size { 0 <= @raised_from(bin) <= @share * pairs_in(counts, bin) }
 }
 
 pub spec fn Explanation.raised_from(self, bin: Int) -> Int { @raised.get(bin) else 0 }

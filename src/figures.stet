@@ -1,5 +1,7 @@
 // What a line's figures ought to be, as plain sums over its bins. Only the proofs use this.
 
+part proofs/figures
+
 import ./evidence { Verdict }
 import ./pairs { count_in, pairs_in }
 import ./regions { Bin, Region }
@@ -70,11 +72,7 @@ spec fn is_within_threshold(drain: Spectrum, bin: Int, later: Int) -> Bool {
 // The counts below a line's window that such an X-ray could lift into it.
 pub spec fn liftable(drain: Spectrum, region: Region) -> Int {
   first = region.window.first() else 0
-  liftable_below(drain, first, first)
-}
-
-spec fn liftable_below(drain: Spectrum, first: Int, until: Int) -> Int {
-  range_list(0, until)
+  range_list(0, first)
     .sum(bin => if is_within_threshold(drain, bin, first) { count_in(drain.bins, bin) } else { 0 })
 }
 
@@ -105,19 +103,4 @@ pub spec fn Figures.verdict(self) -> Verdict {
   }
 
   if @net > 0 and @net * @net > 9 * @variance { :doubtful } else { :not_found }
-}
-
-pub proof fn liftable_bins_are_a_run(drain: Spectrum, from: Int, first: Int, until: Int) {
-  require 0 <= from <= first <= drain.bins.size, 0 <= until <= first
-  require every bin in 0..first { is_within_threshold(drain, bin, first) == (bin >= from) }
-  decreases until
-  claim liftable_below(drain, first, until) == drain.bins[min(from, until)..until].sum()
-
-  if until > 0 { liftable_bins_are_a_run(drain, from, first, until - 1) }
-}
-
-pub proof fn weights_from_sums(region: Region) {
-  spec (flank_size, width) = (region.below.size, region.window.size)
-  claim lower_weight(region) == width * region.above.sum() - flank_size * region.window.sum()
-  claim upper_weight(region) == flank_size * region.window.sum() - width * region.below.sum()
 }

@@ -53,14 +53,8 @@ proof fn excess_adds_up(counts: [Count], bins: [Bin], why: Explanation) {
   if bins.size > 0 { excess_adds_up(counts, bins[..bins.size - 1], why) }
 }
 
-spec fn raises_only_pairs(counts: [Count], why: Explanation) -> Bool {
-  every bin in 0..counts.size {
-    0 <= why.raised_from(bin) <= why.share * pairs_in(counts, bin)
-  }
-}
-
 proof fn landed_net_is_within_pair_net(counts: [Count], region: Region, why: Explanation) {
-  require region.fits(counts.size), why.share >= 0, raises_only_pairs(counts, why)
+  require region.fits(counts.size), why.share >= 0, why.raises_only_pairs(counts)
   claim net_of(region, bin => why.landed(counts, bin)) <= why.share * pair_net_of(counts, region)
 
   spec (a, b, divisor) = (lower_weight(region), upper_weight(region), divisor_of(region))
@@ -96,7 +90,7 @@ proof fn window_keeps_all_but_its_top(counts: [Count], bins: [Bin], first: Int, 
 // Of the pairs that must land in a flank, its first bins lack only those that the last one raised.
 proof fn flank_keeps_its_pairs(counts: [Count], flank: [Bin], size: Int, why: Explanation) {
   require 0 <= size <= flank.size, is_rising(flank), every bin in flank { bin < counts.size }
-  require raises_only_pairs(counts, why)
+  require why.raises_only_pairs(counts)
   decreases size
 
   spec is_followed = 0 < size < flank.size and flank[size] == flank[size - 1] + 1
