@@ -4,13 +4,11 @@
 // that's on the edge, or leave a net where a huge background should cancel.
 
 import big { Integer }
-import ./figures {
-  Figures, divisor_of, figures_of, liftable, lower_weight, pair_net_of, pairs_reaching,
-  pairs_within, upper_weight,
-}
-import ./pairs { PairSpectrum, count_in }
+import ./allowance { Allowance }
+import ./figures { Figures, divisor_of, figures_of, lower_weight, upper_weight }
+import ./pairs { count_in }
 import ./regions { Bin, Region }
-import ./spectrum { Count, Spectrum }
+import ./spectrum { Count }
 
 // A line is found if its net less its pairs is more than three errors, and doubtful if only its net
 // is. A weaker beam makes fewer pairs, and so settles a doubtful line.
@@ -38,16 +36,19 @@ pub data Finding {
   verdict: Verdict,
 }
 
-// A spectrum's sums over a line's flanks and its window.
+// The counts in a line's flanks and its window.
 data Sums { below: Integer, window: Integer, above: Integer }
 
-// The background is (below * the lower flank's sum + above * the upper one's) / divisor.
-data Weights { below: Int, above: Int, divisor: Int }
+// The background is (below * the lower flank's sum + above * the upper one's) / divisor. The
+// divisor is the flank size times the distance, which is from one flank's sum of bin numbers to the
+// other's.
+data Weights { below: Int, above: Int, distance: Int, divisor: Int }
 
 fn Weights.new(region: Region) -> Weights {
   proved require region.fits(1 << 20)
   claim result.below == lower_weight(region) and result.above == upper_weight(region)
   claim result.divisor == divisor_of(region)
+  claim result.distance == region.above.sum() - region.below.sum()
 
   proof figures.weights_from_sums(region)
   (below, window, above) = (region.below.sum(), region.window.sum(), region.above.sum())
@@ -55,6 +56,7 @@ fn Weights.new(region: Region) -> Weights {
   Weights {
     below: width * above - flank_size * window,
     above: flank_size * window - width * below,
+    distance: above - below,
     divisor: flank_size * (above - below),
   }
 }
@@ -111,89 +113,31 @@ pub proof fn Evidence.equals_by_figures(self, other: Evidence) {
   @pairs.equals_by_value(other.pairs)
 }
 
-pub fn Evidence.new(
-  drain: Spectrum,
-  busy_samples: Count,
-  region: Region,
-  edit pairs: PairSpectrum,
-) -> Evidence {
-  proved require pairs.counts == drain.bins, region.fits(drain.bins.size), drain.ev_per_bin >= 1
-  proved require busy_samples == drain.busy_samples()
-  claim result.figures() == figures_of(drain, region)
-  claim pairs.counts == old pairs.counts
+// Weighs a line in the allowance's drain.
+pub fn Evidence.new(region: Region, edit allowance: Allowance) -> Evidence {
+  proved require region.fits(allowance.drain.bins.size)
+  claim result.figures() == figures_of(allowance.drain, region)
+  claim allowance.drain == old allowance.drain
 
   weights = Weights.new(region)
   counts = Sums {
-    below: sum_of(drain.bins, region.below),
-    window: sum_of(drain.bins, region.window),
-    above: sum_of(drain.bins, region.above),
+    below: sum_of(allowance.drain.bins, region.below),
+    window: sum_of(allowance.drain.bins, region.window),
+    above: sum_of(allowance.drain.bins, region.above),
   }
 
-  lifted = lifted_pairs(drain, region, pairs).mul_int(weights.divisor)
-  allowance = at_least_zero(pair_net(region, edit pairs)).add(lifted)
-  prove allowance.value()
-    == max(pair_net_of(drain.bins, region), 0)
-      + divisor_of(region) * (liftable(drain, region) * drain.bins.sum())
-
+  // The allowance is already times the flank size, so the distance makes that the divisor.
+  proof figures.pairs_from_scaled(allowance.drain, region)
   Evidence {
     gross: counts.window,
     background: weights.background(counts),
     net: weights.net(counts),
     variance: weights.variance(counts),
-    pairs: allowance.mul_int(drain.pair_time),
+    pairs: allowance.for_line(region).mul_int(weights.distance),
     divisor: weights.divisor,
-    usable_samples: drain.usable_samples,
-    busy_samples,
+    usable_samples: allowance.drain.usable_samples,
+    busy_samples: allowance.busy_samples,
   }
-}
-
-// A line's net in the pair spectrum, times the divisor. An energy may be anywhere in its bin, so a
-// pair may really have landed one bin higher than the pair spectrum has it.
-fn pair_net(region: Region, edit pairs: PairSpectrum) -> Integer {
-  proved require region.fits(pairs.counts.size)
-  claim result.value() == pair_net_of(pairs.counts, region)
-  claim pairs.counts == old pairs.counts
-
-  window = may_land_in(region.window, edit pairs)
-  below = must_land_in(region.below, edit pairs)
-  above = must_land_in(region.above, edit pairs)
-
-  // Only the emptier flank is trusted, since the other may hold part of the window's own peak.
-  level = if below.compare(above) < 0 { below } else { above }
-  Weights.new(region).net(Sums { below: level, window, above: level })
-}
-
-fn may_land_in(window: [Bin], edit pairs: PairSpectrum) -> Integer {
-  proved require window.size > 0, every bin in window { 0 < bin < pairs.counts.size }
-  claim result.value() == pairs_reaching(pairs.counts, window)
-  claim pairs.counts == old pairs.counts
-
-  pairs.sum([window[0] - 1] + window)
-}
-
-fn must_land_in(flank: [Bin], edit pairs: PairSpectrum) -> Integer {
-  proved require every bin in flank { bin < pairs.counts.size }
-  claim result.value() == pairs_within(pairs.counts, flank)
-  claim pairs.counts == old pairs.counts
-
-  pairs.sum(flank.filter(bin => flank.has(bin + 1)))
-}
-
-// The pairs that X-rays under the threshold could make, by lifting a pulse into a line's window.
-// The histogram can't show those X-rays, so they're taken to be as many as it does show.
-fn lifted_pairs(drain: Spectrum, region: Region, pairs: PairSpectrum) -> Integer {
-  proved require pairs.counts == drain.bins, region.fits(drain.bins.size), drain.ev_per_bin >= 1
-  claim result.value() == liftable(drain, region) * drain.bins.sum()
-
-  first = region.window[0]
-  span = drain.threshold_micro_ev.ceil_div(1_000_000).ceil_div(drain.ev_per_bin)
-  from = first - span.clamp(0, first)
-  proof figures.liftable_bins_are_a_run(drain, from, first, first)
-  pairs.with_any_partner(from, first)
-}
-
-fn at_least_zero(n: Integer) -> Integer {
-  if n.negative { Integer.from_int(0) } else { n }
 }
 
 fn sum_of(counts: [Count], bins: [Bin]) -> Integer {

@@ -1,6 +1,7 @@
 // What it means for a straight background and pairs to account for a line's counts. Only the proofs
 // use this.
 
+import ./allowance { busy_samples_of }
 import ./figures { liftable }
 import ./pairs { count_in, pairs_in }
 import ./regions { Region }
@@ -26,7 +27,7 @@ pub spec data Explanation {
 
 // It asks for no more pairs than the pair time could make in the busy time.
 pub spec fn Explanation.is_possible(self, drain: Spectrum, region: Region) -> Bool {
-  (busy, most) = (drain.busy_samples(), @unit * drain.pair_time)
+  (busy, most) = (busy_samples_of(drain), @unit * drain.pair_time)
   @unit > 0
     and @share >= 0
     and @share * busy <= most

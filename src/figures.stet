@@ -2,6 +2,7 @@
 
 part proofs/figures
 
+import ./allowance { busy_samples_of }
 import ./evidence { Verdict }
 import ./pairs { count_in, pairs_in }
 import ./regions { Bin, Region }
@@ -44,7 +45,8 @@ pub spec fn net_of(region: Region, height: fn(Int) -> Int) -> Int {
 
 // Each pair lands in its bin of the pair spectrum or the next. This is all those that may land in
 // the window, less a level background of those that must land in the emptier flank. It's times the
-// divisor.
+// divisor. The straight line through two flanks with the same counts is level, so the emptier one
+// takes both weights.
 pub spec fn pair_net_of(counts: [Count], region: Region) -> Int {
   window = pairs_reaching(counts, region.window)
   level = min(pairs_within(counts, region.below), pairs_within(counts, region.above))
@@ -91,7 +93,7 @@ pub spec fn figures_of(drain: Spectrum, region: Region) -> Figures {
     pairs: (max(pair_net, 0) + divisor * lifted) * drain.pair_time,
     divisor,
     usable_samples: drain.usable_samples,
-    busy_samples: drain.busy_samples(),
+    busy_samples: busy_samples_of(drain),
   }
 }
 

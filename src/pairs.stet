@@ -24,7 +24,7 @@ spec fn pairs_below(counts: [Count], edge: Int) -> Int {
 }
 
 // The sum of up to 2^20 counts.
-type Total = i128 where 0 <= it <= 1 << 82
+pub type Total = i128 where 0 <= it <= 1 << 82
 
 pub type PairSpectrum {
   pub readonly counts: [Count],
@@ -72,16 +72,8 @@ pub fn PairSpectrum.sum(edit self, bins: [Bin]) -> Integer {
   sum.add(@below(end))
 }
 
-// Pairs each count in a run of the histogram's bins with every count, wherever the two would land.
-pub fn PairSpectrum.with_any_partner(self, from: Bin, until: Bin) -> Integer {
-  proved require from <= until <= @counts.size
-  claim result.value() == @counts[from..until].sum() * @counts.sum()
-
-  counts = Integer.from_i128(@counts_below(until) - @counts_below(from))
-  counts.mul(Integer.from_i128(@counts_below(@counts.size)))
-}
-
-fn PairSpectrum.counts_below(self, edge: Bin) -> Total {
+// Adds up the histogram's own bins below an edge, and not their pairs.
+pub fn PairSpectrum.counts_below(self, edge: Bin) -> Total {
   proved require edge <= @counts.size
   claim result == @counts[..edge].sum()
 

@@ -1,8 +1,8 @@
 // Reports which of the caller's lines are really in a drain.
 
+import ./allowance { Allowance }
 import ./evidence { Evidence, Finding }
 import ./figures { figures_of }
-import ./pairs { PairSpectrum }
 import ./refusal { Refusal }
 import ./regions { FlankSize, Line, Region, Scale, find_regions }
 import ./settings { BinCount, BinWidth }
@@ -77,12 +77,11 @@ export fn report(drain: Spectrum, sample_rate: F64, flank_size: Int, lines: [Lin
   }
 
   regions = find_regions(Scale { ev_per_bin, bin_count }, lines, flank)
-  busy_samples = drain.busy_samples()
-  var pairs = PairSpectrum.new(drain.bins), findings = List<Finding>()
+  var allowance = Allowance.new(drain), findings = List<Finding>()
   for at, region in regions {
-    invariant pairs.counts == drain.bins and findings.size == at
+    invariant allowance.drain == drain and findings.size == at
 
-    findings.push(Evidence.new(drain, busy_samples, region, edit pairs).finding(sample_rate))
+    findings.push(Evidence.new(region, edit allowance).finding(sample_rate))
   }
 
   findings

@@ -121,22 +121,3 @@ pub fn Spectrum.empty(plan: Plan) -> Spectrum {
     pile_up_time: plan.min_spacing() - plan.pair_time(),
   }
 }
-
-// How long the measured pulses would take to come at the rate that the pile-ups show, if that's
-// less than the usable time. A weak run adds usable time but hardly any pile-ups, so it can't make
-// the pairs of a strong one look rare.
-pub fn Spectrum.busy_samples(self) -> Count {
-  claim min(1, @usable_samples) <= result <= @usable_samples
-  claim if @rejected.pile_up == 0 or @pile_up_time <= 0 { result == @usable_samples }
-
-  if @rejected.pile_up == 0 or @pile_up_time <= 0 { return @usable_samples }
-  measured =
-    @bins.sum(count => F64(count)) + F64(@rejected.below_range) + F64(@rejected.above_range)
-
-  // Pulses pile up past the start limit too, so those that didn't are counted there as well.
-  lone = measured + F64(@rejected.past_limit)
-
-  // The share of pulses with no other in the pile-up time on either side is e^(-2 * rate * time).
-  rate = (F64(@rejected.pile_up) / lone).log1p() / (2.0 * F64(@pile_up_time))
-  min((measured / rate).to_int_clamped(low: 1), @usable_samples)
-}
