@@ -70,11 +70,7 @@ export fn report(drain: Spectrum, sample_rate: F64, flank_size: Int, lines: [Lin
   bin_count = BinCount.of(drain.bins.size) else fail Refusal { reason: :bin_count }
   if drain.pair_time < 1 { fail Refusal { reason: :pair_time } }
   if drain.usable_samples == 0 { fail Refusal { reason: :no_usable_time } }
-
-  // A pulse that noise sets off has no height, so about half of those are below range.
-  if drain.rejected.below_range > drain.usable_samples / 500 / drain.pair_time {
-    fail Refusal { reason: :noise }
-  }
+  if is_noisy(drain) { fail Refusal { reason: :noise } }
 
   regions = find_regions(Scale { ev_per_bin, bin_count }, lines, flank)
   var allowance = Allowance.new(drain), findings = List<Finding>()
@@ -85,4 +81,18 @@ export fn report(drain: Spectrum, sample_rate: F64, flank_size: Int, lines: [Lin
   }
 
   findings
+}
+
+// The usable time has to be at least this many pair times for each pulse that's below range. With
+// just that many, the simulated detector's rates may read about 1% high.
+const pair_times_per_pulse_below_range = 500
+
+// Noise that sets off pulses makes rates read high. Such a pulse has no height, so about half of
+// them are below range, and that count shows how often they come.
+fn is_noisy(drain: Spectrum) -> Bool {
+  proved require drain.pair_time >= 1
+
+  // This divides, since the product of the count and the pair time could overflow.
+  usable_pair_times = drain.usable_samples / drain.pair_time
+  drain.rejected.below_range > usable_pair_times / pair_times_per_pulse_below_range
 }
