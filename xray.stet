@@ -30,34 +30,30 @@ pub type Counter {
 // All that it has been given.
 pub spec fn Counter.recording(self) -> Recording { Recording { wave: @filters.wave, ends: @ends } }
 
-// All that it has counted, and the part of that which drains have returned. proved.stet says what
-// is true of it.
+// All that it has counted. proved.stet says what is true of it.
 pub spec fn Counter.tally(self) -> Tally {
-  Tally { entries: @inspector.state().entries, usable: @inspector.state().usable }
+  state = @inspector.state()
+  Tally { entries: state.entries, samples: @recording().wave.samples.size, usable: state.usable }
 }
 
+// The part of the tally that drains have returned.
 spec fn Counter.drained(self) -> Tally { @inspector.drained }
 
 // When each pulse that's still being measured was detected.
 pub spec fn Counter.waiting(self) -> List<Int> { @inspector.state().waiting() }
 
-// What has been counted since the last drain.
-spec fn Counter.undrained(self) -> Spectrum { @inspector.counts }
-
 // Fails if a setting is out of its range.
 export fn Counter.new(settings: Settings) -> Counter fails BadSetting {
-  claim if succeeds {
-    result.undrained().samples == 0 and result.undrained().detected == 0
-  }
-
   // Just the valid settings are accepted, and those are the ones in use.
   claim succeeds == settings.is_valid()
   claim if succeeds { result.inspector.plan.settings() == settings }
 
-  // Its recording starts empty.
+  // It starts with nothing recorded, counted or drained.
   claim if succeeds {
     result.recording().wave.samples == []
       and result.recording().ends == []
+      and result.tally() == Tally {}
+      and result.waiting() == []
       and result.drained() == Tally {}
   }
 
@@ -68,7 +64,6 @@ export fn Counter.new(settings: Settings) -> Counter fails BadSetting {
 // Processes the stream's next samples, of which there may be any number.
 export fn Counter.push(edit self, samples: [i16]) {
   require samples.size <= max_count - @inspector.now, "a counter takes at most 2^62 samples"
-  claim @undrained().samples == old @undrained().samples + samples.size
   claim @recording() == (old self).recording().followed_by(samples) and @drained() == old @drained()
   claim never allocates
   claim terminates
@@ -87,10 +82,11 @@ export fn Counter.push(edit self, samples: [i16]) {
 // still being measured is rejected as cut off. The next push starts a new stream, with the same
 // baseline.
 export fn Counter.end_stream(edit self) {
-  claim @undrained().samples == old @undrained().samples
-  claim @undrained().detected == old @undrained().detected
-  claim @inspector.waiting() == 0
   claim @recording() == (old self).recording().ended() and @drained() == old @drained()
+
+  // The pulses that were waiting join the tally.
+  claim @tally().entries.size == old @tally().entries.size + old @waiting().size
+  claim @waiting() == []
 
   proof growth.replay_of_end(@recording(), @inspector.now)
   @ends = proof_only(@ends + [@inspector.now])
@@ -104,21 +100,23 @@ export fn Counter.drain(edit self) -> Spectrum {
   claim result.detected == result.bins.sum() + result.rejected.total()
   claim result.samples == result.usable_samples + result.unusable_samples
 
-  // Nothing is lost between drains, or reported by two of them.
-  claim result.samples == old @undrained().samples and @undrained().samples == 0
-  claim result.detected + @undrained().detected == old @undrained().detected
-  claim @undrained().detected == (old @inspector).waiting()
-  claim result.bins == old @undrained().bins and result.rejected == old @undrained().rejected
-  claim result.usable_samples == old @undrained().usable_samples
-
-  // It returns just the part of the tally that earlier drains haven't, and changes none of it.
+  // It returns just the part of the tally that earlier drains haven't.
   spec fresh = (old self).tally().entries[(old self).drained().entries.size..]
+  claim result.detected == fresh.size
   claim every fate: Fate {
     result.count(fate) == fresh.count(entry => entry.fate == fate)
   }
 
+  claim result.samples == @tally().samples - (old self).drained().samples
   claim result.usable_samples == @tally().usable - (old self).drained().usable
-  claim @drained() == @tally() and @tally() == old @tally() and @recording() == old @recording()
+
+  // No later drain returns any of that again, and nothing else changes.
+  claim @drained() == @tally()
+  claim @tally() == old @tally()
+    and @waiting() == old @waiting()
+    and @recording() == old @recording()
+
+  // The rest comes from the settings.
   claim result.bins.size == @inspector.plan.bin_count
     and result.ev_per_bin == @inspector.plan.ev_per_bin
   claim result.pair_time == 2 * (@inspector.plan.fast_length + @inspector.plan.rise_time) - 3

@@ -12,8 +12,8 @@ import ./recording { Entry }
 import ./settings { Plan }
 import ./spectrum { Count, Fate, Reason, Spectrum, fate_of, max_count }
 
-// Some pulses that have been counted, and the usable time that went with them.
-pub spec data Tally { entries: List<Entry> = [], usable: Int = 0 }
+// Some pulses that have been counted, the samples that went with them, and how many were usable.
+pub spec data Tally { entries: List<Entry> = [], samples: Int = 0, usable: Int = 0 }
 
 // A number of samples since the inspector was made, with room for a recovery on either side.
 type Time = Int where -(1 << 33) <= it <= max_count + (1 << 33)
@@ -54,11 +54,13 @@ pub type Inspector {
 }
   // **Every pulse is counted once,** unless it's waiting.
   claim @counts.detected == @counts.entered() + Int(@earlier.is_waiting) + Int(@latest.is_waiting)
+  claim @counts.entered() == @entries.size
   claim every fate: Fate {
     @counts.count(fate) == @entries.count(entry => entry.fate == fate)
   }
   // **Every sample is counted once.**
   claim @counts.samples == @counts.usable_samples + @counts.unusable_samples
+  claim @drained.samples + @counts.samples == @now
   claim @counts.bins.size == @plan.bin_count and @counts.ev_per_bin == @plan.ev_per_bin
   claim @counts.pair_time == @plan.pair_time()
   claim @counts.threshold_micro_ev == @plan.pulse_threshold * @plan.micro_ev_per_count
@@ -79,7 +81,7 @@ pub type Inspector {
   claim @quiet_samples <= @now
 
 // How many pulses are waiting to be measured.
-pub fn Inspector.waiting(self) -> Int { Int(@earlier.is_waiting) + Int(@latest.is_waiting) }
+fn Inspector.waiting(self) -> Int { Int(@earlier.is_waiting) + Int(@latest.is_waiting) }
 
 // The same state, as the inspector that takes one sample at a time would keep it.
 pub spec fn Inspector.state(self) -> State {
@@ -347,7 +349,11 @@ pub fn Inspector.drain(edit self) -> Spectrum {
   @counts.detected = waiting
 
   @drained = proof_only(
-    Tally { entries: @drained.entries + @entries, usable: @drained.usable + drained.usable_samples }
+    Tally {
+      entries: @drained.entries + @entries,
+      samples: @now,
+      usable: @drained.usable + drained.usable_samples,
+    }
   )
   @entries = proof_only([])
   drained
