@@ -37,3 +37,6 @@ pub const typical = Settings {
   ev_per_bin: 10,
   bin_count: 2048,
 }
+
+// README.md's settings, with a baseline that's known within 400 samples.
+pub const quick_start = Settings { ..typical, baseline_readings: 4 }

@@ -220,7 +220,7 @@ test "a report is refused if too many pulses are below range" {
     == "noise may be setting off pulses, so raise the pulse threshold"
 }
 
-test "a noisy drain can still be added" {
+test "a drain that's too noisy for a report can be added" {
   expect noisy(1001).plus(noisy(1001)) == noisy(2002, 15_000_000)
 }
 

@@ -12,20 +12,20 @@ test "the pair time is less than the minimum spacing" (plan: Plan) {
   expect plan.pair_time() < plan.min_spacing()
 }
 
-test "a setting that's out of range is refused by name" {
+test "a length or a clip range that's out of range is refused by name" {
   expect Plan.new(Settings { ..small, rise_time: each(0, 16_385) }) fails :rise_time
   expect Plan.new(Settings { ..small, fast_length: each(0, 16_385) }) fails :fast_length
   expect Plan.new(Settings { ..small, slow_length: each(2, 16_385) }) fails :slow_length
   expect Plan.new(Settings { ..small, clip_low: 4, clip_high: each(3, 5) }) fails :clip_range
 }
 
-test "so is a threshold or a recovery time" {
+test "a threshold or a recovery time that's out of range is refused by name" {
   expect Plan.new(Settings { ..small, pulse_threshold: each(0, 65_536) }) fails :pulse_threshold
   expect Plan.new(Settings { ..small, reset_threshold: each(0, 65_536) }) fails :reset_threshold
   expect Plan.new(Settings { ..small, recovery_time: each(-1, (1 << 32) + 1) }) fails :recovery_time
 }
 
-test "so is a setting of the baseline or the histogram" {
+test "a setting of the baseline or the histogram that's out of range is refused by name" {
   readings = each(0, 65_537)
   gain = each(0, 1_000_000_001)
   expect Plan.new(Settings { ..small, baseline_readings: readings }) fails :baseline_readings
