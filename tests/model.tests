@@ -79,8 +79,14 @@ fn Model.is_past_limit(self, time: Int) -> Bool {
 // Goes through the recording, and tries on each sample the pulse that's due then, real or imagined.
 fn Model.spectrum(self) -> Spectrum {
   s = @settings
-  pair_time = 2 * (s.fast_length + s.rise_time) - 3
-  var out = Spectrum { bins: List.filled(s.bin_count, 0), ev_per_bin: s.ev_per_bin, pair_time }
+  var out = Spectrum {
+    bins: List.filled(s.bin_count, 0),
+    ev_per_bin: s.ev_per_bin,
+    pair_time: 2 * (s.fast_length + s.rise_time) - 3,
+    threshold_micro_ev: s.pulse_threshold * s.micro_ev_per_count,
+    pile_up_time: s.slow_length - s.fast_length,
+  }
+
   var reasons = List<Reason>(), quiet = 0, readings = 0, total = 0
 
   for time in 1 - @wait()..@points.size {
@@ -127,26 +133,32 @@ fn Model.spectrum(self) -> Spectrum {
   out
 }
 
-// Every count of a spectrum, so that drains can be added up.
-fn numbers(spectrum: Spectrum) -> List<Int> {
-  r = spectrum.rejected
-  var all: List<Int> = [spectrum.detected, spectrum.samples, spectrum.usable_samples]
-  all.extend([spectrum.unusable_samples, r.pile_up, r.reset, r.clipped, r.warm_up, r.cut_off])
-  all.extend([r.below_range, r.above_range, r.past_limit])
-  for pulses in spectrum.bins { all.push(pulses) }
-  all
+fn rejected_for(spectrum: Spectrum, reason: Reason) -> Int {
+  match reason {
+    :pile_up => spectrum.rejected.pile_up
+    :reset => spectrum.rejected.reset
+    :clipped => spectrum.rejected.clipped
+    :warm_up => spectrum.rejected.warm_up
+    :cut_off => spectrum.rejected.cut_off
+    :below_range => spectrum.rejected.below_range
+    :above_range => spectrum.rejected.above_range
+    :past_limit => spectrum.rejected.past_limit
+  }
 }
 
-fn drain_into(edit totals: List<Int>, edit counter: Counter) {
-  drained = numbers(counter.drain())
-  expect drained[0] == drained[4..].sum() and drained[1] == drained[2] + drained[3]
-  for at, n in drained { totals[at] += n }
+// Drains the counter, and checks that every pulse and every sample is accounted for.
+fn checked_drain(edit counter: Counter) -> Spectrum {
+  drain = counter.drain()
+  expect drain.detected == drain.bins.sum() + Reason.all.sum(reason => rejected_for(drain, reason))
+  expect drain.samples == drain.usable_samples + drain.unusable_samples
+  drain
 }
 
-// Pushes the streams in random pieces, with random drains, and returns the counts.
+// Pushes the streams in random pieces, with random drains, and returns the counts. The library adds
+// its own drains, and the sum has to equal the model's one drain in every field.
 fn compare(settings: Settings, streams: [List<i16>], edit rng: random.Rng) -> Spectrum {
   var model = Model { settings }, counter = Counter.new(settings)
-  var totals = List.filled(12 + settings.bin_count, 0)
+  var total = checked_drain(edit counter)
   for stream, samples in streams {
     model.add_stream(samples, stream)
 
@@ -154,16 +166,15 @@ fn compare(settings: Settings, streams: [List<i16>], edit rng: random.Rng) -> Sp
     while at < samples.size {
       end = min(at + rng.below(if rng.chance(0.02) { 5000 } else { 30 }), samples.size)
       counter.push(samples[at..end])
-      if rng.chance(0.2) { drain_into(edit totals, edit counter) }
+      if rng.chance(0.2) { total = total.plus(checked_drain(edit counter)) }
       at = end
     }
 
     counter.end_stream()
   }
 
-  drain_into(edit totals, edit counter)
   expected = model.spectrum()
-  expect totals == numbers(expected)
+  expect total.plus(checked_drain(edit counter)) == expected
   expected
 }
 
@@ -261,9 +272,14 @@ test "the counter agrees with the model on a long recording that meets every out
   streams.push(recording(30_000, :rising, edit rng))
   for _ in 0..30 { streams.push(recording(300, :rising, edit rng)) }
 
-  counted = numbers(compare(narrow, streams, edit rng))
-  expect counted[..11].all(n => n > 0) and counted[12..].sum() > 100
-
-  limited = numbers(compare(Settings { ..narrow, start_limit: 2000 }, streams, edit rng))
-  expect limited[..12].all(n => n > 0) and limited[12..].sum() > 100
+  limits: List<i16?> = [none, 2000]
+  for start_limit in limits {
+    spectrum = compare(Settings { ..narrow, start_limit }, streams, edit rng)
+    expect spectrum.bins.sum() > 100
+      and spectrum.usable_samples > 0
+      and spectrum.unusable_samples > 0
+    for reason in Reason.all {
+      expect rejected_for(spectrum, reason) > 0 or (reason is :past_limit and start_limit is none)
+    }
+  }
 }
