@@ -4,7 +4,16 @@ set -e
 
 # The timings of speed depend on the machine, so it's only built.
 out=dist/hosts
-hosts/c/build.sh $out demo tests speed
+hosts/c/build.sh $out example demo tests speed
+
+# README.md shows the example and its output, each in the first block of its language.
+readme_block() {
+  awk -v fence="\`\`\`$1" 'inside && /^```/ { exit } inside; $0 == fence { inside = 1 }' README.md
+}
+
+readme_block c | diff - hosts/c/example.c
+$out/example > $out/example.txt
+readme_block text | diff - $out/example.txt
 
 $out/demo > $out/demo.txt
 
