@@ -69,6 +69,7 @@ export fn Counter.push(edit self, samples: [i16]) {
   claim terminates
 
   for first in 0..samples.size by max_block {
+    // The blocks so far have been recorded, in order.
     invariant @recording() == (old self).recording().followed_by(samples[..first])
 
     block = samples[first..min(first + max_block, samples.size)]

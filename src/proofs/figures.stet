@@ -43,8 +43,6 @@ pub proof fn pairs_from_scaled(drain: Spectrum, region: Region) {
 
   spec net = scaled_pair_net(drain.bins, region)
   weights_from_sums(region)
-  sum_bounds(region.below, bin => bin, 0, region.window[0])
-  sum_bounds(region.above, bin => bin, region.window[0], drain.bins.size)
   prove distance >= 0
   prove pair_net_of(drain.bins, region) == distance * net
   prove max(pair_net_of(drain.bins, region), 0) == distance * max(net, 0)
